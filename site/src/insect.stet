@@ -1,0 +1,74 @@
+// One locust: a temper, an appetite and a body.
+import math { tau }
+import random { Rng }
+import shading { Vec2, direction, mix, vec2 }
+import ./appetite { Appetite }
+import ./body { Body }
+import ./instincts
+import ./neighbors { Figure, Senses }
+import ./rules/pasture { Pasture }
+import ./rules/temper { Temper }
+import ./ticks
+
+pub type Insect {
+  pub readonly id: Int,
+  pub readonly temper: Temper,
+  pub readonly appetite: Appetite,
+  pub readonly body: Body,
+  pub readonly seconds_old: F32 = 0,
+}
+
+pub fn Insect.new(id: Int, at: Vec2, edit rng: Rng) -> Insect {
+  claim result.temper.level == 0 and not result.temper.is_gregarious()
+
+  (turn, luck) = rng.float32_pair()
+  Insect {
+    id,
+    temper: Temper(150 + rng.below(151), 900 + rng.below(401)),
+    appetite: Appetite { fullness: mix(0.55, 0.95, luck) },
+    body: Body(at, direction(turn * tau)),
+  }
+}
+
+pub fn Insect.is_gregarious(self) -> Bool { @temper.is_gregarious() }
+
+pub fn Insect.figure(self) -> Figure {
+  Figure {
+    at: @body.at,
+    facing: @body.facing,
+    is_gregarious: @is_gregarious(),
+    is_airborne: @body.is_hopping(),
+  }
+}
+
+// Lives for one tick. This is the only function that can change an Insect.
+pub fn Insect.step(edit self, senses: Senses, edit pasture: Pasture, edit rng: Rng) {
+  // Neither hunger, food, luck nor the temperament of its neighbors has any say in its temper.
+  claim @temper == (old @temper).after(senses.is_touched)
+
+  @temper = @temper.after(senses.is_touched)
+  @seconds_old += ticks.seconds
+  @feed(edit pasture, edit rng)
+  @move(senses)
+}
+
+// Marching is hungry work, and a marcher bolts its food.
+fn Insect.feed(edit self, edit pasture: Pasture, edit rng: Rng) {
+  @appetite.digest(if @is_gregarious() { 1.4 } else { 1 })
+  @appetite.look_for_food(pasture, @body.at, edit rng)
+  if not @body.is_hopping() {
+    @appetite.graze(edit pasture, @body.at, if @is_gregarious() { 12 } else { 30 })
+  }
+}
+
+fn Insect.move(edit self, senses: Senses) {
+  whim = vec2(F32(@id % 1000) * 3.7, @seconds_old * 0.3)
+  if @is_gregarious() {
+    @body.move(instincts.march(@body, @appetite, senses, whim))
+    return
+  }
+
+  // A shy insect leaps away from a bump, unless it has its mouth full.
+  if @temper.was_just_bumped() and not @appetite.is_chewing() { @body.hop(senses.crowding) }
+  @body.move(instincts.keep_apart(@body, @appetite, senses, whim))
+}

@@ -1,0 +1,51 @@
+// All of the living insects.
+import random { Rng }
+import shading { Vec2 }
+import ./field
+import ./insect { Insect }
+import ./neighbors { Senses }
+import ./rules/pasture { Pasture }
+
+pub type Population {
+  pub readonly insects: List<Insect> = [],
+  pub readonly hatched: Int = 0,
+  pub readonly starved: Int = 0,
+}
+  claim @hatched == @insects.size + @starved
+
+pub fn Population.new() -> Population { Population {} }
+
+pub fn Population.marching(self) -> Int { @insects.count(insect => insect.is_gregarious()) }
+
+pub fn Population.hatch(edit self, at: Vec2, edit rng: Rng) {
+  @hatched += 1
+  @insects.push(Insect(@hatched, at, edit rng))
+}
+
+pub fn Population.hatch_until(edit self, count: Int, edit rng: Rng) {
+  while @insects.size < count { @hatch(field.random_place(edit rng), edit rng) }
+}
+
+// Everyone senses first and then moves, so both sides of a touch feel it.
+pub fn Population.step(edit self, edit pasture: Pasture, edit rng: Rng) {
+  senses = neighbors.sense_all(@insects.map(insect => insect.figure()))
+  step_each(edit @insects, senses, edit pasture, edit rng)
+}
+
+fn step_each(edit insects: [Insect], senses: [Senses], edit pasture: Pasture, edit rng: Rng) {
+  require senses.size == insects.size
+  claim every k in 0..insects.size {
+    insects[k].temper == (old insects)[k].temper.after(senses[k].is_touched)
+  }
+
+  for index in 0..insects.size { insects[index].step(senses[index], edit pasture, edit rng) }
+}
+
+// Takes out those who have starved, and returns them.
+pub fn Population.remove_starved(edit self) -> List<Insect> {
+  dead = @insects.filter(insect => insect.appetite.is_starved())
+  count_before = @insects.size
+  @insects.retain(insect => not insect.appetite.is_starved())
+  @starved += count_before - @insects.size
+  dead
+}

@@ -1,0 +1,26 @@
+// Draws the world, from the ground up.
+import browser
+import graphics { Frame }
+import shading { black }
+import ../camera { Camera }
+import ../world { World }
+import ./ground
+import ./locusts
+import ./stage { Stage }
+
+// `between` is how far the picture is from the last tick to the next, from 0 to 1.
+pub fn draw(canvas: HTMLCanvasElement, world: World, camera: Camera, between: F32) {
+  frame = Frame.new(canvas)
+  stage = Stage {
+    camera,
+    blur: camera.frame().size.y / F32(frame.height),
+    seconds: world.seconds(between),
+    drought: world.drought(),
+  }
+
+  frame.render_to_screen(black, (edit pass) => {
+    pass.camera = camera.frame()
+    ground.draw(edit pass, stage)
+    locusts.draw(edit pass, stage, world.population.insects, between)
+  })
+}

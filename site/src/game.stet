@@ -1,0 +1,29 @@
+// The page's state: the world, and how it's being watched. It's all kept on the CPU, so it
+// outlasts the loss of a GPU.
+import browser
+import graphics
+import shading { vec2 }
+import ./camera { Camera }
+import ./draw/scene
+import ./ticks
+import ./world { World }
+
+pub var world = World(1)
+pub var camera = Camera()
+
+// The part of a tick that has passed since the last whole one.
+var between = 0.0
+
+pub fn advance(seconds: F64) {
+  @between += seconds * F64(ticks.per_second)
+  while @between >= 1 {
+    @world.step()
+    @between -= 1
+  }
+}
+
+pub fn draw(canvas: HTMLCanvasElement) {
+  graphics.resize_to_display(canvas)
+  @camera.resize(vec2(F32(canvas.client_width), F32(canvas.client_height)))
+  scene.draw(canvas, @world, @camera, F32(@between))
+}

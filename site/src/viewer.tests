@@ -1,0 +1,35 @@
+// Helpers for the tests that open the page and look at its picture.
+import shading { Vec2, vec2 }
+import test_tabs { BrowserTab, css, open_blank_tab, wait }
+
+// In a window of this size, a pace is exactly six pixels.
+pub fn open_field() -> BrowserTab {
+  tab = open_blank_tab()
+  tab.add_gpu()
+  tab.resize(888, 660)
+  tab.set_frame_rate(5)
+  tab.set_gpu_drawing(false)
+  tab.visit("/")
+  tab
+}
+
+pub fn pixel_of(place: Vec2) -> (F64, F64) { (444 + F64(place.x) * 6, 330 + F64(place.y) * 6) }
+
+// The test's GPU is slow, so it draws only when there's something to look at.
+pub fn draw_a_frame(tab: BrowserTab) {
+  tab.set_gpu_drawing(true)
+  wait(400ms)
+  tab.set_gpu_drawing(false)
+}
+
+pub data Color { r: Int, g: Int, b: Int }
+
+pub fn color_at(tab: BrowserTab, place: Vec2) -> Color {
+  (x, y) = pixel_of(place)
+  seen = tab.color_at(css("canvas"), x, y)
+  Color { r: seen.r, g: seen.g, b: seen.b }
+}
+
+pub fn Color.brightness(self) -> Int { (@r + @g + @b) / 3 }
+
+pub fn Color.is_insect_green(self) -> Bool { @g > 140 and @g > @r + 30 and @r > @b + 15 }

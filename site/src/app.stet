@@ -1,7 +1,10 @@
 // The page: it finds a GPU, runs the game on each frame, and lays out the controls.
 import browser
 import gpu
+import widgets/tooltips { Tooltips }
 import ./game
+import ./hand
+import ./panels/toolbar { FoodAccounts, Tools }
 
 var screen: HTMLCanvasElement? = none
 var has_gpu: Bool? = none
@@ -29,17 +32,24 @@ task play {
     // A hidden tab gets no frames, so the gap is limited.
     game.advance(min(now - last_frame, 250.0) / 1000.0)
     last_frame = now
-    game.draw(canvas)
+    game.draw(canvas, hand.aim())
   }
 }
 
 view Page() {
-  <main>
+  <main class="dark">
     <canvas
       role="img"
       aria-label="A desert basin, seen from above, where green locusts forage and yellow ones march."
       on.mount={@screen = element}
+      on.pointerdown={hand.press(event)}
+      on.pointermove={hand.move(event)}
+      on.pointerup={hand.lift(event)}
+      on.pointercancel={hand.cancel(event)}
+      on.pointerleave={hand.leave()}
     ></canvas>
+    <footer class="bar"><Tools/><FoodAccounts/></footer>
+    <Tooltips/>
     if @has_gpu == false {
       <p class="no-gpu" role="alert">"This page needs a browser with WebGPU."</p>
     }

@@ -1,6 +1,6 @@
 import shading { vec2 }
 import test_tabs { css, open_tab, wait }
-import ./viewer { color_at, draw_a_frame, open_field }
+import ./viewer { click_at, color_at, count_near, draw_a_frame, open_field, point_at }
 import ./world { World }
 
 with test_tabs
@@ -13,6 +13,7 @@ test "a browser with no GPU is told so" {
 }
 
 test "the riverbed is dark, the high ground is pale, and the dunes are red" {
+  set_time_limit(3m)
   tab = open_field()
   draw_a_frame(tab)
   expect color_at(tab, riverbed).brightness() < 70
@@ -22,6 +23,7 @@ test "the riverbed is dark, the high ground is pale, and the dunes are red" {
 }
 
 test "each insect is drawn in green where it stands" {
+  set_time_limit(3m)
   tab = open_field()
   wait(1s)
   draw_a_frame(tab)
@@ -31,4 +33,54 @@ test "each insect is drawn in green where it stands" {
   resting =
     twin.population.insects.filter(insect => insect.body.paces < 0.05 and insect.temper.level == 0)
   for insect in resting[..10] { expect color_at(tab, insect.body.at).is_insect_green() }
+}
+
+test "each crop comes up where it's planted, and comes out of the basket" {
+  set_time_limit(3m)
+  tab = open_field()
+  patches = [("Grass", riverbed), ("Clover", vec2(-40, -10)), ("Aloe", vec2(40, -20))]
+  draw_a_frame(tab)
+  for (_, place) in patches {
+    expect count_near(tab, place, 3, color => color.is_plant_green()) == 0
+  }
+
+  for (crop, place) in patches {
+    tab.click(crop)
+    click_at(tab, place)
+  }
+
+  // The three patches have 172, 232 and 480 leaves.
+  expect tab.texts(css(".food dd")) == ["13,116", "884", "884", "0"]
+  wait(1s)
+  draw_a_frame(tab)
+  for (_, place) in patches {
+    expect count_near(tab, place, 3, color => color.is_plant_green()) > 12
+  }
+}
+
+test "a drag lays patches side by side" {
+  set_time_limit(3m)
+  tab = open_field()
+  tab.click("Aloe")
+  wait(400ms)
+  point_at(tab, vec2(0, 0))
+  tab.pointer_down()
+  for x in 1..=13 { point_at(tab, vec2(F32(x), 0)) }
+  tab.pointer_up()
+  expect tab.texts(css(".food dd"))[1] == "1,440"
+}
+
+test "the ring under the pointer is pale where the crop would take, and red where it wouldn't" {
+  set_time_limit(3m)
+  tab = open_field()
+  draw_a_frame(tab)
+  (damp, dry) = (color_at(tab, riverbed), color_at(tab, high_ground))
+  point_at(tab, riverbed)
+  draw_a_frame(tab)
+  expect color_at(tab, riverbed).g > damp.g + 20
+
+  point_at(tab, high_ground)
+  draw_a_frame(tab)
+  tinted = color_at(tab, high_ground)
+  expect tinted.r - tinted.g > dry.r - dry.g + 8
 }

@@ -4,6 +4,7 @@ import shading { Vec2 }
 import ./field
 import ./rules/pasture { Pasture }
 import ./soil
+import ./rules/grid { Cell }
 
 // `richness` is how many leaves a cell gets in the middle of a patch.
 pub table Crop | label: Str | radius: F32 | richness: F32 | least_moisture: F32 {
@@ -17,11 +18,16 @@ pub fn Crop.grows_at(self, place: Vec2, drought: F32) -> Bool {
 }
 
 // Plants a round patch, which thins toward its edge. Ground that's too dry costs nothing.
-pub fn Crop.plant(self, edit pasture: Pasture, center: Vec2, drought: F32) {
+// Returns the cells that gained leaves.
+pub fn Crop.plant(self, edit pasture: Pasture, center: Vec2, drought: F32) -> ignorable List<Cell> {
+  var planted = List<Cell>()
   for cell in field.cells_within(center, @radius) {
-    place = field.center_of(cell)
+    (place, before) = (field.center_of(cell), pasture.leaves[cell])
     if @grows_at(place, drought) { pasture.plant(cell, @leaves_at((place - center).length())) }
+    if pasture.leaves[cell] > before { planted.push(cell) }
   }
+
+  planted
 }
 
 fn Crop.leaves_at(self, distance: F32) -> Size {

@@ -2,8 +2,10 @@
 // outlasts the loss of a GPU.
 import browser
 import graphics
-import shading { vec2 }
+import shading { Vec2, vec2 }
 import ./camera { Camera }
+import ./crops { Crop }
+import ./draw/reticle { Aim }
 import ./draw/scene
 import ./ticks
 import ./world { World }
@@ -22,8 +24,10 @@ pub fn advance(seconds: F64) {
   }
 }
 
-pub fn draw(canvas: HTMLCanvasElement) {
+pub fn plant(crop: Crop, place: Vec2) { @world.plant(crop, place) }
+
+pub fn draw(canvas: HTMLCanvasElement, aim: Aim?) {
   graphics.resize_to_display(canvas)
   @camera.resize(vec2(F32(canvas.client_width), F32(canvas.client_height)))
-  scene.draw(canvas, @world, @camera, F32(@between))
+  scene.draw(canvas, @world, @camera, F32(@between), aim)
 }

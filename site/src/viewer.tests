@@ -33,3 +33,28 @@ pub fn color_at(tab: BrowserTab, place: Vec2) -> Color {
 pub fn Color.brightness(self) -> Int { (@r + @g + @b) / 3 }
 
 pub fn Color.is_insect_green(self) -> Bool { @g > 140 and @g > @r + 30 and @r > @b + 15 }
+
+pub fn Color.is_plant_green(self) -> Bool { @g > @r + 30 and @b > @r }
+
+// How many of 49 spots, in a square around a place, have such a color.
+pub fn count_near(tab: BrowserTab, center: Vec2, radius: F32, is_wanted: fn(Color) -> Bool) -> Int {
+  var found = 0
+  for y in -3..=3 {
+    for x in -3..=3 {
+      if is_wanted(color_at(tab, center + vec2(F32(x), F32(y)) * (radius / 3))) { found += 1 }
+    }
+  }
+
+  found
+}
+
+pub fn point_at(tab: BrowserTab, place: Vec2) {
+  (x, y) = pixel_of(place)
+  tab.point_at(css("canvas"), x, y)
+}
+
+pub fn click_at(tab: BrowserTab, place: Vec2) {
+  point_at(tab, place)
+  tab.pointer_down()
+  tab.pointer_up()
+}

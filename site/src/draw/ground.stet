@@ -8,12 +8,12 @@ import ../soil
 import ./shapes { coverage, dice, disc, fold, limb, shadow_offset, terraced }
 import ./stage { Stage }
 
-const dry_earth = srgb(0xa5835a)
-const dusty_earth = srgb(0x8a6a4e)
-const damp_earth = srgb(0x5d5238)
-const wet_earth = srgb(0x2c332e)
+const dry_earth = srgb(0xab8860)
+const dusty_earth = srgb(0x937050)
+const damp_earth = srgb(0x60483a)
+const wet_earth = srgb(0x2a2630)
 const straw = srgb(0xd2b880)
-const moss = srgb(0x6b7048)
+const moss = srgb(0x77704e)
 const stone = srgb(0x9a8578)
 const sunny_sand = srgb(0x8d5a44)
 const shaded_sand = srgb(0x4c3138)
@@ -32,7 +32,7 @@ fn basin_floor(place: Vec2, stage: Stage) -> Rgb {
   moisture = soil.moisture(place, stage.drought) + (noise(place * 1.1) - 0.5) * 0.012
   tone = terraced(moisture, 10)
   dry = dry_earth.mix(dusty_earth, smoothstep(-0.5, -0.05, tone + noise(place * 0.3) * 0.06))
-  damp = damp_earth.mix(wet_earth, saturate(tone * 2))
+  damp = damp_earth.mix(wet_earth, saturate(tone * 1.7))
   dampness = smoothstep(-0.008, 0.008, moisture)
 
   // A line of salt marks the edge of the damp, which is as far as grass will take.

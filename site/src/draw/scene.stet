@@ -6,10 +6,12 @@ import ../camera { Camera }
 import ../world { World }
 import ./ground
 import ./locusts
+import ./plants
+import ./reticle { Aim }
 import ./stage { Stage }
 
 // `between` is how far the picture is from the last tick to the next, from 0 to 1.
-pub fn draw(canvas: HTMLCanvasElement, world: World, camera: Camera, between: F32) {
+pub fn draw(canvas: HTMLCanvasElement, world: World, camera: Camera, between: F32, aim: Aim?) {
   frame = Frame.new(canvas)
   stage = Stage {
     camera,
@@ -21,6 +23,8 @@ pub fn draw(canvas: HTMLCanvasElement, world: World, camera: Camera, between: F3
   frame.render_to_screen(black, (edit pass) => {
     pass.camera = camera.frame()
     ground.draw(edit pass, stage)
+    plants.draw(edit pass, stage, world.greenery)
     locusts.draw(edit pass, stage, world.population.insects, between)
+    if aim is some(ring) { reticle.draw(edit pass, stage, ring) }
   })
 }

@@ -1,0 +1,33 @@
+// The ring under the pointer, which shows where the chosen crop would take.
+import gpu
+import graphics { RenderPass }
+import shading { Quad, Rgba, Vec2, abs, srgb, transparent }
+import ../crops { Crop }
+import ./shapes { coverage, fold, paint }
+import ./stage { Stage }
+
+const welcome = srgb(0xe6ffe0)
+const refused = srgb(0xff5a48)
+
+pub data Aim { at: Vec2, crop: Crop, has_leaves: Bool }
+
+pub fn draw(edit pass: RenderPass, stage: Stage, aim: Aim) {
+  pass.draw_quads(
+    gpu.Buffer.of([aim]),
+    :premultiplied,
+    ring => stage.camera.turn_quad(Quad.square(ring.at, ring.crop.radius + 1)),
+    (pixel, ring) => ring.color_at(stage.place_of(pixel), stage),
+  )
+}
+
+fn Aim.color_at(self, place: Vec2, stage: Stage) -> Rgba {
+  tint = if @has_leaves and @crop.grows_at(place, stage.drought) { welcome } else { refused }
+  (along, _) = fold(place - @at, 24, stage.seconds * 0.01)
+  outside = along.x - @crop.radius
+  dash = max(abs(outside) - stage.blur, abs(along.y) - @crop.radius * 0.085)
+
+  var color = transparent
+  paint(edit color, tint, coverage(outside, stage.blur) * 0.07)
+  paint(edit color, tint, coverage(dash, stage.blur) * 0.8)
+  color
+}

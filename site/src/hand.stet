@@ -1,0 +1,52 @@
+// What the player's pointer does to the field.
+import shading { Vec2, vec2 }
+import extra/gestures { Motion, Pointers }
+import ./crops { Crop }
+import ./draw/reticle { Aim }
+import ./game
+
+pub var crop = Crop.grass
+
+var pointers = Pointers.new()
+var hovered_pixel: Vec2? = none
+var last_planted: Vec2? = none
+
+pub fn choose(chosen: Crop) { @crop = chosen }
+
+pub fn aim() -> Aim? {
+  at = game.camera.place_under(try @hovered_pixel)
+  Aim { at, crop: @crop, has_leaves: game.world.pasture.in_basket > 0 }
+}
+
+pub fn press(event: PointerEvent) {
+  @pointers.press(event)
+  @last_planted = none
+}
+
+pub fn move(event: PointerEvent) {
+  @hovered_pixel = pixel(event.x, event.y)
+  if @pointers.move(event) is some(motion) { sow_along(motion) }
+}
+
+pub fn lift(event: PointerEvent) {
+  if @pointers.lift(event) { sow(event.x, event.y) }
+}
+
+pub fn cancel(event: PointerEvent) { @pointers.cancel(event) }
+
+pub fn leave() { @hovered_pixel = none }
+
+fn sow_along(motion: Motion) {
+  sow(motion.x - motion.dx, motion.y - motion.dy)
+  sow(motion.x, motion.y)
+}
+
+// A drag lays patches side by side, so that a slow hand doesn't heap them up.
+fn sow(x: F64, y: F64) {
+  place = game.camera.place_under(pixel(x, y))
+  if @last_planted is some(last) and (place - last).length() < @crop.radius * 1.7 { return }
+  game.plant(@crop, place)
+  @last_planted = place
+}
+
+fn pixel(x: F64, y: F64) -> Vec2 { vec2(F32(x), F32(y)) }

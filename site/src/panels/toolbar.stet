@@ -1,0 +1,52 @@
+// The bar along the bottom: what to plant, and where the food has gone.
+import icons { Icon }
+import ../crops { Crop }
+import ../game
+import ../hand
+
+pub view Tools() {
+  <div class="panel tools" role="group" aria-label="Tools">
+    for crop in Crop.all {
+      <button
+        class="ghost"
+        aria-label={crop.label}
+        aria-pressed={hand.crop == crop}
+        data-tip={advice(crop)}
+        on.click={hand.choose(crop)}
+      >
+        match crop {
+          :grass => <Icon name={icons.sprout}/>
+          :clover => <Icon name={icons.clover}/>
+          :aloe => <Icon name={icons.flower}/>
+        }
+        <span>{crop.label}<small>{summary(crop)}</small></span>
+      </button>
+    }
+  </div>
+}
+
+table summary(crop: Crop) -> Str {
+  :grass  => "wide and thin"
+  :clover => "hardier, thicker"
+  :aloe   => "a rich clump"
+}
+
+table advice(crop: Crop) -> Str {
+  :grass  => "Keeps them apart, but takes only on dark, damp ground."
+  :clover => "Takes some way beyond the damp. Plant several at once, or they'll all come to one."
+  :aloe   => "Takes anywhere, and draws a crowd from far around."
+}
+
+pub view FoodAccounts() {
+  live in_basket = game.world.pasture.in_basket
+  live planted = game.world.pasture.planted
+  live standing = game.world.pasture.standing()
+  live eaten = game.world.pasture.eaten
+
+  <dl class="panel figures food" aria-label="Leaves">
+    <div class="basket"><dt>"Basket"</dt><dd>{@in_basket.with_commas()}</dd></div>
+    <div><dt>"Planted"</dt><dd>{@planted.with_commas()}</dd></div>
+    <div class="equals"><dt>"Standing"</dt><dd>{@standing.with_commas()}</dd></div>
+    <div class="plus"><dt>"Eaten"</dt><dd>{@eaten.with_commas()}</dd></div>
+  </dl>
+}

@@ -55,3 +55,17 @@ footer.bar { bottom: 0; }
 .figures .plus::before { content: "+"; }
 
 .no-gpu { position: fixed; inset: 45% 0 auto; text-align: center; }
+
+.marker {
+  position: fixed;
+  min-width: 20px;
+  translate: -50% -50%;
+  border: 1px solid;
+  border-radius: 10px;
+  color: var(--paper);
+  background: #21161acc;
+  font: 600 11px/18px var(--font-sans);
+  text-align: center;
+  pointer-events: none;
+}
+.marker.raging { color: var(--yellow); }

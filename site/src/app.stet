@@ -4,6 +4,7 @@ import gpu
 import widgets/tooltips { Tooltips }
 import ./game
 import ./hand
+import ./panels/markers { OutbreakMarkers }
 import ./panels/toolbar { FoodAccounts, Tools }
 
 var screen: HTMLCanvasElement? = none
@@ -48,6 +49,7 @@ view Page() {
       on.pointercancel={hand.cancel(event)}
       on.pointerleave={hand.leave()}
     ></canvas>
+    <OutbreakMarkers/>
     <footer class="bar"><Tools/><FoodAccounts/></footer>
     <Tooltips/>
     if @has_gpu == false {

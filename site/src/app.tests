@@ -84,3 +84,25 @@ test "the ring under the pointer is pale where the crop would take, and red wher
   tinted = color_at(tab, high_ground)
   expect tinted.r - tinted.g > dry.r - dry.g + 8
 }
+
+test "a rich clump turns them yellow, and they strip the ground around it" {
+  set_time_limit(3m)
+  tab = open_field()
+  draw_a_frame(tab)
+  place = vec2(-36, -12)
+  expect count_near(tab, place, 5, color => color.is_swarm_yellow() or color.is_raw_clay()) == 0
+  expect tab.count(css(".marker")) == 0
+
+  tab.click("Aloe")
+  for _ in 0..3 { click_at(tab, place) }
+  point_at(tab, high_ground)
+  wait(28s)
+  draw_a_frame(tab)
+  expect count_near(tab, place, 5, color => color.is_swarm_yellow()) >= 3
+  expect count_near(tab, place, 7, color => color.is_raw_clay()) >= 10
+  expect count_near(tab, place * -1, 7, color => color.is_raw_clay()) == 0
+
+  expect tab.texts(css(".marker")) == ["1"]
+  (marker, (x, y)) = (tab.bounding_box(css(".marker")), viewer.pixel_of(place))
+  expect (marker.x - x).abs() < 45 and (marker.y - y).abs() < 45
+}

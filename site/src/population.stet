@@ -3,7 +3,7 @@ import random { Rng }
 import shading { Vec2 }
 import ./field
 import ./insect { Insect }
-import ./neighbors { Senses }
+import ./neighbors { Figure, Senses }
 import ./rules/pasture { Pasture }
 
 pub type Population {
@@ -17,6 +17,8 @@ pub fn Population.new() -> Population { Population {} }
 
 pub fn Population.marching(self) -> Int { @insects.count(insect => insect.is_gregarious()) }
 
+pub fn Population.figures(self) -> List<Figure> { @insects.map(insect => insect.figure()) }
+
 pub fn Population.hatch(edit self, at: Vec2, edit rng: Rng) {
   @hatched += 1
   @insects.push(Insect(@hatched, at, edit rng))
@@ -28,7 +30,7 @@ pub fn Population.hatch_until(edit self, count: Int, edit rng: Rng) {
 
 // Everyone senses first and then moves, so both sides of a touch feel it.
 pub fn Population.step(edit self, edit pasture: Pasture, edit rng: Rng) {
-  senses = neighbors.sense_all(@insects.map(insect => insect.figure()))
+  senses = neighbors.sense_all(@figures())
   step_each(edit @insects, senses, edit pasture, edit rng)
 }
 

@@ -36,6 +36,10 @@ pub fn Color.is_insect_green(self) -> Bool { @g > 140 and @g > @r + 30 and @r > 
 
 pub fn Color.is_plant_green(self) -> Bool { @g > @r + 30 and @b > @r }
 
+pub fn Color.is_swarm_yellow(self) -> Bool { @r > 170 and @g > 135 and @r > @g and @b < 70 }
+
+pub fn Color.is_raw_clay(self) -> Bool { 65 < @r < 170 and @r * 10 > @g * 16 and @r > @b + 30 }
+
 // How many of 49 spots, in a square around a place, have such a color.
 pub fn count_near(tab: BrowserTab, center: Vec2, radius: F32, is_wanted: fn(Color) -> Bool) -> Int {
   var found = 0

@@ -3,6 +3,7 @@ import random { Rng }
 import shading { Vec2 }
 import ./crops { Crop }
 import ./greenery { Greenery }
+import ./history { History }
 import ./population { Population }
 import ./rules/pasture { Pasture }
 import ./ticks
@@ -11,6 +12,7 @@ pub type World {
   pub readonly population: Population = Population(),
   pub readonly pasture: Pasture = Pasture(),
   pub readonly greenery: Greenery = Greenery(),
+  pub readonly history: History = History(),
   tick: Int = 0,
   rng: Rng,
 }
@@ -24,7 +26,7 @@ pub fn World.new(seed: Int) -> World {
 pub fn World.drought(self) -> F32 { 0.3 }
 
 // The world's age, at a moment that's `between` this tick and the next.
-pub fn World.seconds(self, between: F32) -> F32 { (F32(@tick) + between) * ticks.seconds }
+pub fn World.seconds(self, between: F32 = 0) -> F32 { (F32(@tick) + between) * ticks.seconds }
 
 pub fn World.plant(edit self, crop: Crop, center: Vec2) {
   for cell in crop.plant(edit @pasture, center, @drought()) { @greenery.sprout(cell, crop) }
@@ -35,4 +37,5 @@ pub fn World.step(edit self) {
   @population.step(edit @pasture, edit @rng)
   _ = @population.remove_starved()
   @greenery.step(@pasture)
+  @history.record(@population.figures(), @seconds())
 }

@@ -1,10 +1,11 @@
 // The basin's floor, with its damp and its stubble, and the dunes around it.
-import graphics { RenderPass }
+import graphics { Grid, RenderPass }
 import shading {
   Rgb, Vec2, abs, direction, fract, noise, rgb, saturate, sin, smoothstep, srgb, vec2,
 }
 import ../field
 import ../soil
+import ./scars { Scar, scar_at }
 import ./shapes { coverage, dice, disc, fold, limb, shadow_offset, terraced }
 import ./stage { Stage }
 
@@ -18,27 +19,30 @@ const stone = srgb(0x9a8578)
 const sunny_sand = srgb(0x8d5a44)
 const shaded_sand = srgb(0x4c3138)
 
-pub fn draw(edit pass: RenderPass, stage: Stage) {
+pub fn draw(edit pass: RenderPass, stage: Stage, stripped: Grid<Scar>) {
   pass.fill(pixel => {
     place = stage.place_of(pixel)
     rim = field.rim_ratio(place) + (noise(place * 0.25) - 0.5) * 0.03
-    land = basin_floor(place, stage).mix(dunes(place, rim), smoothstep(0.99, 1.03, rim))
+    floor = basin_floor(place, scar_at(stripped, place), stage)
+    land = floor.mix(dunes(place, rim), smoothstep(0.99, 1.03, rim))
     grain = 0.9 + noise(place * 5) * 0.12 + noise(place * 1.3) * 0.08
     with_stones(land, place, stage.blur) * grain * stage.light_at(place)
   })
 }
 
-fn basin_floor(place: Vec2, stage: Stage) -> Rgb {
+fn basin_floor(place: Vec2, scar: Scar, stage: Stage) -> Rgb {
   moisture = soil.moisture(place, stage.drought) + (noise(place * 1.1) - 0.5) * 0.012
   tone = terraced(moisture, 10)
   dry = dry_earth.mix(dusty_earth, smoothstep(-0.5, -0.05, tone + noise(place * 0.3) * 0.06))
   damp = damp_earth.mix(wet_earth, saturate(tone * 1.7))
   dampness = smoothstep(-0.008, 0.008, moisture)
+  tufts = stubble(place, stage.blur) * 0.55
+  topsoil = dry.mix(damp, dampness).mix(straw.mix(moss, dampness), tufts)
+  clay = scar.color_at(place, stage.blur) * (1 - dampness * (0.55 + tone * 0.3))
 
   // A line of salt marks the edge of the damp, which is as far as grass will take.
   salt = smoothstep(0.012, 0, abs(moisture + 0.014)) * 0.22
-  earth = dry.mix(damp, dampness).mix(straw, salt)
-  earth.mix(straw.mix(moss, dampness), stubble(place, stage.blur) * 0.55)
+  topsoil.mix(clay, scar.bareness()).mix(straw, salt)
 }
 
 // Last year's dead tufts, which aren't food.

@@ -8,6 +8,7 @@ import ./ground
 import ./locusts
 import ./plants
 import ./reticle { Aim }
+import ./scars
 import ./stage { Stage }
 
 // `between` is how far the picture is from the last tick to the next, from 0 to 1.
@@ -20,9 +21,10 @@ pub fn draw(canvas: HTMLCanvasElement, world: World, camera: Camera, between: F3
     drought: world.drought(),
   }
 
+  stripped = scars.survey(world.history, stage.seconds)
   frame.render_to_screen(black, (edit pass) => {
     pass.camera = camera.frame()
-    ground.draw(edit pass, stage)
+    ground.draw(edit pass, stage, stripped)
     plants.draw(edit pass, stage, world.greenery)
     locusts.draw(edit pass, stage, world.population.insects, between)
     if aim is some(ring) { reticle.draw(edit pass, stage, ring) }

@@ -1,0 +1,59 @@
+// Stripped ground. It's red while it's raw and bleaches with age, and each time its wear triples,
+// another layer of the clay shows.
+import gpu
+import graphics { Grid }
+import shading { Rgb, Vec2, direction, exp, fract, ln, noise, saturate, smoothstep, srgb, vec2 }
+import ../field
+import ../history { History }
+import ../rules/grid { cell_count, columns, rows }
+import ./shapes { coverage, dice, limb, terraced }
+
+const raw_clay = srgb(0xc4643c)
+const deep_raw_clay = srgb(0x9c3a34)
+const old_clay = srgb(0xc9a58a)
+const deep_old_clay = srgb(0x8f7488)
+
+// `depth` is in layers, and `rawness` runs from 1 for fresh tracks down to 0.
+pub data Scar { depth: F32, rawness: F32, heading_x: F32, heading_y: F32 }
+pub Scar is vector
+
+pub fn survey(history: History, seconds: F32) -> Grid<Scar> {
+  scars = List.filled_by(cell_count, cell => {
+    track = history.tracks[cell]
+    Scar {
+      depth: ln(1 + F32(history.wear.footfalls[cell]) / 14) / ln(3),
+      rawness: exp((track.seconds - seconds) / 14),
+      heading_x: track.heading.x,
+      heading_y: track.heading.y,
+    }
+  })
+
+  var grid = Grid.filled(columns, rows, scars[0])
+  grid.cells = gpu.Buffer.of(scars)
+  grid
+}
+
+// Noise roughens the outline, which would otherwise show the grid.
+pub fn scar_at(scars: Grid<Scar>, place: Vec2) -> Scar {
+  wobble = (vec2(noise(place * 0.7), noise(place * 0.7 + 31)) - 0.5) * 1.3
+  scars.sample((place + wobble) / field.size + 0.5, (a, b, t) => a + (b - a) * t)
+}
+
+// This is 1 where the topsoil and its stubble are gone.
+pub fn Scar.bareness(self) -> F32 { smoothstep(0.88, 1, @depth) }
+
+pub fn Scar.color_at(self, place: Vec2, blur: F32) -> Rgb {
+  layer = saturate((terraced(@depth, 1) - 1) / 4)
+  clay = old_clay.mix(deep_old_clay, layer).mix(raw_clay.mix(deep_raw_clay, layer), @rawness)
+  ledge = smoothstep(0.82, 0.94, fract(@depth)) * smoothstep(1, 0.94, fract(@depth))
+  clay * (1 - ledge * 0.3 - @scratches(place, blur) * 0.3)
+}
+
+// Claw marks, which lie the way that the band went.
+fn Scar.scratches(self, place: Vec2, blur: F32) -> F32 {
+  slant = direction(0.9)
+  square = place.rotate(slant) / 1.2
+  point = square.map(fract) - 0.35 - vec2(dice(square, 8), dice(square, 9)) * 0.3
+  half = vec2(@heading_x, @heading_y).rotate(slant).normalize_or_zero() * 0.3 + 0.001
+  coverage(limb(point, half * -1, half, 0.02, 0.06), blur)
+}

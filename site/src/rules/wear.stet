@@ -1,0 +1,14 @@
+// How hard marchers have worn each cell of the ground. Nothing heals it.
+import ./grid { Cell, cell_count }
+
+// A footfall is one marcher in the cell for one tick.
+pub type Wear { pub readonly footfalls: List<Int> } where footfalls.size == cell_count
+
+pub fn Wear.new() -> Wear { Wear { footfalls: List.filled(cell_count, 0) } }
+
+pub fn Wear.tread(edit self, cell: Cell) {
+  claim @footfalls[cell] == old @footfalls[cell] + 1
+  claim every other: Cell { other == cell or @footfalls[other] == old @footfalls[other] }
+
+  @footfalls[cell] += 1
+}

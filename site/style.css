@@ -69,3 +69,12 @@ footer.bar { bottom: 0; }
   pointer-events: none;
 }
 .marker.raging { color: var(--yellow); }
+
+.green { color: var(--green); }
+.yellow { color: var(--yellow); }
+
+.calendar { display: block; padding-inline: 14px; }
+.calendar h1 { margin: 0; font-size: 20px; font-weight: 500; line-height: 1.25; }
+.calendar p { margin: 0; color: var(--faded); font-size: 12px; font-variant-numeric: tabular-nums; }
+
+.wind { display: flex; align-items: center; gap: 8px; padding-inline: 10px; font-size: 13px; }

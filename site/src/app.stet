@@ -4,6 +4,7 @@ import gpu
 import widgets/tooltips { Tooltips }
 import ./game
 import ./hand
+import ./panels/census { Calendar, Census }
 import ./panels/markers { OutbreakMarkers }
 import ./panels/toolbar { FoodAccounts, Tools }
 
@@ -50,6 +51,7 @@ view Page() {
       on.pointerleave={hand.leave()}
     ></canvas>
     <OutbreakMarkers/>
+    <header class="bar"><Calendar/><Census/></header>
     <footer class="bar"><Tools/><FoodAccounts/></footer>
     <Tooltips/>
     if @has_gpu == false {

@@ -6,7 +6,7 @@ import ./world { World }
 with test_tabs
 
 const riverbed = vec2(0, 8)
-const high_ground = vec2(10, -36)
+const high_ground = vec2(20, -37)
 
 test "a browser with no GPU is told so" {
   expect open_tab("/").is_visible("This page needs a browser with WebGPU.")
@@ -29,6 +29,7 @@ test "each insect is drawn in green where it stands" {
   draw_a_frame(tab)
 
   var twin = World(1)
+  twin.is_wind_sowing = false
   for _ in 0..36 { twin.step() }
   resting =
     twin.population.insects.filter(insect => insect.body.paces < 0.05 and insect.temper.level == 0)
@@ -50,7 +51,7 @@ test "each crop comes up where it's planted, and comes out of the basket" {
   }
 
   // The three patches have 172, 232 and 480 leaves.
-  expect tab.texts(css(".food dd")) == ["13,116", "884", "884", "0"]
+  expect tab.texts(css(".food dd")) == ["10,116", "884", "884", "0"]
   wait(1s)
   draw_a_frame(tab)
   for (_, place) in patches {
@@ -105,4 +106,33 @@ test "a rich clump turns them yellow, and they strip the ground around it" {
   expect tab.texts(css(".marker")) == ["1"]
   (marker, (x, y)) = (tab.bounding_box(css(".marker")), viewer.pixel_of(place))
   expect (marker.x - x).abs() < 45 and (marker.y - y).abs() < 45
+}
+
+test "the wind sows until the player plants" {
+  set_time_limit(3m)
+  tab = open_field()
+  tab.click("Wind sows")
+  wait(2s)
+  expect tab.texts(css(".basket dd")) != ["11,000"]
+
+  click_at(tab, riverbed)
+  left = tab.texts(css(".basket dd"))
+  wait(10s)
+  expect not tab.is_checked("Wind sows") and tab.texts(css(".basket dd")) == left
+}
+
+test "the top bar follows a season in which nothing is planted" {
+  set_time_limit(3m)
+  tab = open_field()
+  expect tab.texts(css(".census dd")) == ["330", "0", "0", "0"]
+  wait(55.8s)
+  expect tab.is_visible("Season 1 · The kind year · rain in 1:05")
+  [solitary, marching, famished, _] = tab.texts(css(".census dd")) else panic("it has four figures")
+  expect marching == "0" and famished == solitary and famished != "0"
+
+  wait(25s)
+  expect tab.texts(css(".census dd")) == ["0", "0", "0", "330"]
+  wait(40s)
+  expect tab.is_visible("Season 2 · The lean year · rain in 2:00")
+  expect tab.texts(css(".census dd")) == ["360", "0", "0", "0"]
 }

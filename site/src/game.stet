@@ -24,7 +24,13 @@ pub fn advance(seconds: F64) {
   }
 }
 
-pub fn plant(crop: Crop, place: Vec2) { @world.plant(crop, place) }
+// Once the player plants, the wind leaves the basket to them.
+pub fn plant(crop: Crop, place: Vec2) {
+  @world.is_wind_sowing = false
+  @world.plant(crop, place)
+}
+
+pub fn toggle_wind() { @world.is_wind_sowing = not @world.is_wind_sowing }
 
 pub fn draw(canvas: HTMLCanvasElement, aim: Aim?) {
   graphics.resize_to_display(canvas)

@@ -12,7 +12,7 @@ pub fn keep_apart(body: Body, appetite: Appetite, senses: Senses, whim: Vec2) ->
 
   errand = if appetite.goal is none {
     restlessness = if appetite.is_hungry { 2.2 } else { smoothstep(0.45, 0.7, noise(whim)) * 1.3 }
-    meander(body, whim) * restlessness
+    meander(body, whim, 0.5) * restlessness
   } else {
     toward_food(body, appetite) * 3
   }
@@ -23,21 +23,22 @@ pub fn keep_apart(body: Body, appetite: Appetite, senses: Senses, whim: Vec2) ->
 // A gregarious insect falls in with its band and marches. Hunger is what drives a band, so one
 // that's well fed slows down and opens its ranks, which is its chance to calm.
 pub fn march(body: Body, appetite: Appetite, senses: Senses, whim: Vec2) -> Vec2 {
-  drive = smoothstep(0.7, 0.45, appetite.fullness)
+  drive = smoothstep(0.6, 0.4, appetite.fullness)
   companions = F32(max(senses.band_size, 1))
-  heading = meander(body, whim) * 0.7
-    + senses.band_facing / companions * 2
-    + senses.band_offset / companions * mix(0.15, 0.5, drive)
-    + senses.crowding * mix(2.6, 0.55, drive)
-    + toward_food(body, appetite) * 0.8
-    + away_from_rim(body) * 4
+  heading = meander(body, whim * 3, 2.4) * 0.8
+    + senses.band_facing / companions * 1.5
+    + toward_food(body, appetite) * 0.6
+    + away_from_rim(body) * 3
 
-  pace = mix(2, 5.5, drive) * (if appetite.is_chewing() { 0.45 } else { 1 })
-  heading.normalize_or_zero() * pace
+  // Each marcher hurries and dawdles by turns, which draws a band out into a column.
+  eagerness = if appetite.is_chewing() { 0.6 } else { 0.45 + noise(whim * 0.5) * 1.1 }
+  closing_up = senses.band_offset / companions * mix(0.25, 0.7, drive)
+  stride = heading.normalize_or_zero() * (mix(2.2, 5.2, drive) * eagerness)
+  limited(stride + closing_up + senses.crowding * mix(6, 2.2, drive), 7)
 }
 
-fn meander(body: Body, whim: Vec2) -> Vec2 {
-  body.facing.rotate(direction((noise(whim * 2 + vec2(0, 50)) - 0.5) * 0.5))
+fn meander(body: Body, whim: Vec2, widest_turn: F32) -> Vec2 {
+  body.facing.rotate(direction((noise(whim * 2 + vec2(0, 50)) - 0.5) * widest_turn))
 }
 
 fn toward_food(body: Body, appetite: Appetite) -> Vec2 {

@@ -6,16 +6,13 @@ import ./insect { Insect }
 import ./neighbors { Figure, Senses }
 import ./rules/pasture { Pasture }
 
-pub type Population {
-  pub readonly insects: List<Insect> = [],
-  pub readonly hatched: Int = 0,
-  pub readonly starved: Int = 0,
-}
-  claim @hatched == @insects.size + @starved
+pub type Population { pub readonly insects: List<Insect> = [], hatched: Int = 0 }
 
 pub fn Population.new() -> Population { Population {} }
 
 pub fn Population.marching(self) -> Int { @insects.count(insect => insect.is_gregarious()) }
+
+pub fn Population.famished(self) -> Int { @insects.count(insect => insect.appetite.is_famished()) }
 
 pub fn Population.figures(self) -> List<Figure> { @insects.map(insect => insect.figure()) }
 
@@ -45,9 +42,15 @@ fn step_each(edit insects: [Insect], senses: [Senses], edit pasture: Pasture, ed
 
 // Takes out those who have starved, and returns them.
 pub fn Population.remove_starved(edit self) -> List<Insect> {
-  dead = @insects.filter(insect => insect.appetite.is_starved())
-  count_before = @insects.size
-  @insects.retain(insect => not insect.appetite.is_starved())
-  @starved += count_before - @insects.size
-  dead
+  @remove_where(insect => insect.appetite.is_starved())
+}
+
+pub fn Population.remove_marchers(edit self) -> List<Insect> {
+  @remove_where(insect => insect.is_gregarious())
+}
+
+fn Population.remove_where(edit self, leaves: fn(Insect) -> Bool) -> List<Insect> {
+  gone = @insects.filter(leaves)
+  @insects.retain(insect => not leaves(insect))
+  gone
 }

@@ -35,9 +35,9 @@ test "the same food feeds them in peace when it's spread, and provokes them when
 test "with nothing to eat, they last for most of a minute and then starve" {
   var trial = Trial(20)
   trial.run_for(40)
-  expect trial.population.starved == 0
+  expect trial.population.insects.size == 20
   trial.run_for(40)
-  expect trial.population.starved == 20
+  expect trial.population.insects.is_empty()
 }
 
 test "a hungry insect passes over a thin patch for a rich one that's farther away" {

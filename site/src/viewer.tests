@@ -2,7 +2,7 @@
 import shading { Vec2, vec2 }
 import test_tabs { BrowserTab, css, open_blank_tab, wait }
 
-// In a window of this size, a pace is exactly six pixels.
+// In a window of this size, a pace is exactly six pixels. The wind is stopped before it sows.
 pub fn open_field() -> BrowserTab {
   tab = open_blank_tab()
   tab.add_gpu()
@@ -10,6 +10,7 @@ pub fn open_field() -> BrowserTab {
   tab.set_frame_rate(5)
   tab.set_gpu_drawing(false)
   tab.visit("/")
+  tab.click("Wind sows")
   tab
 }
 

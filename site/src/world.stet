@@ -6,36 +6,62 @@ import ./greenery { Greenery }
 import ./history { History }
 import ./population { Population }
 import ./rules/pasture { Pasture }
+import ./season { Report, Season }
 import ./ticks
+import ./wind
 
 pub type World {
   pub readonly population: Population = Population(),
   pub readonly pasture: Pasture = Pasture(),
   pub readonly greenery: Greenery = Greenery(),
   pub readonly history: History = History(),
+  pub readonly season: Season = Season(),
+  pub readonly reports: List<Report> = [],
+  pub readonly starved_this_season: Int = 0,
+  pub is_wind_sowing: Bool = true,
   tick: Int = 0,
   rng: Rng,
 }
 
 pub fn World.new(seed: Int) -> World {
   var world = World { rng: random.new(seed) }
-  world.population.hatch_until(300, edit world.rng)
+  world.population.hatch_until(world.season.climate().insects, edit world.rng)
   world
 }
-
-pub fn World.drought(self) -> F32 { 0.3 }
 
 // The world's age, at a moment that's `between` this tick and the next.
 pub fn World.seconds(self, between: F32 = 0) -> F32 { (F32(@tick) + between) * ticks.seconds }
 
 pub fn World.plant(edit self, crop: Crop, center: Vec2) {
-  for cell in crop.plant(edit @pasture, center, @drought()) { @greenery.sprout(cell, crop) }
+  for cell in crop.plant(edit @pasture, center, @season.drought()) { @greenery.sprout(cell, crop) }
 }
 
 pub fn World.step(edit self) {
   @tick += 1
+  @season.step()
+  if @is_wind_sowing and wind.next_seed(@pasture, @season, edit @rng) is some((crop, place)) {
+    @plant(crop, place)
+  }
+
   @population.step(edit @pasture, edit @rng)
-  _ = @population.remove_starved()
+  @starved_this_season += @population.remove_starved().size
   @greenery.step(@pasture)
   @history.record(@population.figures(), @seconds())
+  if @season.is_over() { @change_season() }
+}
+
+// When the rain comes, the swarm flies off, and hatchlings join those who stayed green.
+fn World.change_season(edit self) {
+  swarm = @population.remove_marchers()
+  @reports.push(Report {
+    number: @season.number,
+    title: @season.climate().title,
+    green: @population.insects.size,
+    swarmed: swarm.size,
+    starved: replace(edit @starved_this_season, 0),
+  })
+
+  @season = @season.next()
+  @pasture.refill_basket()
+  @population.hatch_until(@season.climate().insects, edit @rng)
 }

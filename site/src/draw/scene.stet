@@ -18,7 +18,7 @@ pub fn draw(canvas: HTMLCanvasElement, world: World, camera: Camera, between: F3
     camera,
     blur: camera.frame().size.y / F32(frame.height),
     seconds: world.seconds(between),
-    drought: world.drought(),
+    drought: world.season.drought(),
   }
 
   stripped = scars.survey(world.history, stage.seconds)

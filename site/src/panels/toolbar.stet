@@ -22,6 +22,15 @@ pub view Tools() {
         <span>{crop.label}<small>{summary(crop)}</small></span>
       </button>
     }
+    <label class="wind" data-tip="The wind sows from your basket, and none too wisely.">
+      <input
+        type="checkbox"
+        role="switch"
+        checked={game.world.is_wind_sowing}
+        on.change={game.toggle_wind()}
+      />
+      "Wind sows"
+    </label>
   </div>
 }
 

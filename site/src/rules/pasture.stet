@@ -3,7 +3,7 @@
 import ./grid { Cell, cell_count }
 
 // The basket holds this many leaves at the start of each season.
-pub const supply = 14_000
+pub const supply = 11_000
 pub const cell_capacity = 80
 
 pub type Pasture {

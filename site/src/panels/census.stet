@@ -1,0 +1,27 @@
+// The bar along the top: the season, and how the insects are faring.
+import ../game
+
+pub view Calendar() {
+  live number = game.world.season.number
+  live climate = game.world.season.climate()
+  live left = game.world.season.seconds_left()
+
+  <hgroup class="panel calendar">
+    <h1>"When Grasshoppers Touch"</h1>
+    <p>"Season {@number} · {@climate.title} · rain in {@left / 60}:{(@left % 60).zero_pad(2)}"</p>
+  </hgroup>
+}
+
+pub view Census() {
+  live marching = game.world.population.marching()
+  live green = game.world.population.insects.size - @marching
+  live famished = game.world.population.famished()
+  live starved = game.world.starved_this_season
+
+  <dl class="panel figures census" aria-label="Insects">
+    <div class="green"><dt>"Solitary"</dt><dd>"{@green}"</dd></div>
+    <div class="yellow"><dt>"Marching"</dt><dd>"{@marching}"</dd></div>
+    <div><dt>"Famished"</dt><dd>"{@famished}"</dd></div>
+    <div><dt>"Starved"</dt><dd>"{@starved}"</dd></div>
+  </dl>
+}

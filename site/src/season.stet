@@ -1,0 +1,49 @@
+// A season runs from one rain to the next. Each of the first few has more mouths and less damp
+// ground than the one before, and the same supply of food.
+import shading { mix }
+import ./ticks
+
+pub const length_in_seconds = 120
+const length_in_ticks = length_in_seconds * ticks.per_second
+
+pub table Climate | title: Str         | insects: Int | first_drought: F32 | last_drought: F32 {
+  kind            | "The kind year"    | 330          | 0.12               | 0.42
+  lean            | "The lean year"    | 360          | 0.28               | 0.55
+  crowded         | "The crowded year" | 410          | 0.3                | 0.58
+  parched         | "The long drought" | 420          | 0.45               | 0.72
+}
+
+// Seasons are numbered from 1.
+pub type Season { pub readonly number: Int = 1, tick: Int = 0 }
+
+pub fn Season.new() -> Season { Season {} }
+
+pub fn Season.next(self) -> Season { Season { number: @number + 1 } }
+
+pub fn Season.step(edit self) { @tick += 1 }
+
+pub fn Season.is_over(self) -> Bool { @tick >= length_in_ticks }
+
+// This runs from 0 to 1.
+pub fn Season.progress(self) -> F32 { F32(@tick) / F32(length_in_ticks) }
+
+pub fn Season.seconds_left(self) -> Int { (length_in_ticks - @tick).ceil_div(ticks.per_second) }
+
+// After the worst year, the kind one comes around again.
+pub fn Season.climate(self) -> Climate { Climate.all[(@number - 1) % Climate.all.size] }
+
+pub fn Season.drought(self) -> F32 {
+  mix(@climate().first_drought, @climate().last_drought, @progress())
+}
+
+// What became of a season's insects.
+pub data Report { number: Int, title: Text, green: Int, swarmed: Int, starved: Int }
+
+pub fn Report.percent_green(self) -> Int { @green * 100 / (@green + @swarmed + @starved) }
+
+pub table verdict(percent_green: Int) -> Str {
+  95..=100 => "A perfect peace"
+  75..=94  => "A good season"
+  40..=74  => "A troubled season"
+  else     => "A disaster"
+}

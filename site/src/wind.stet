@@ -1,0 +1,26 @@
+// The wind sows when the player doesn't. It draws on the same basket, and has no judgment at all.
+import random { Rng }
+import shading { Vec2 }
+import ./crops { Crop }
+import ./field
+import ./rules/pasture { Pasture, supply }
+import ./season { Season }
+
+// This share of the basket is sown at once, and the rest is spread over the season.
+const head_start: F32 = 0.2
+
+// Returns none while the wind is ahead of its schedule.
+pub fn next_seed(pasture: Pasture, season: Season, edit rng: Rng) -> (Crop, Vec2)? {
+  sown = 1 - F32(pasture.in_basket) / F32(supply)
+  if sown >= head_start + season.progress() * (1 - head_start) { return none }
+
+  place = field.random_place(edit rng)
+  crop = carried(rng.below(20))
+  if crop.grows_at(place, season.drought()) { (crop, place) } else { none }
+}
+
+table carried(roll: Int) -> Crop {
+  0..=11  => :grass
+  12..=17 => :clover
+  else    => :aloe
+}

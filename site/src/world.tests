@@ -1,0 +1,89 @@
+import shading { vec2 }
+import ./field
+import ./rules/pasture { supply }
+
+fn World.without_wind() -> World { World { ..World(1), is_wind_sowing: false } }
+
+fn World.run_for(edit self, seconds: Int) {
+  for _ in 0..seconds * ticks.per_second { @step() }
+}
+
+// Plays as a careful person might, with up to two patches of grass a second on the barest ground.
+fn World.tend_for(edit self, seconds: Int, keep_standing: Int) {
+  var rng = random.new(7)
+  for tick in 0..seconds * ticks.per_second {
+    @step()
+    if tick % 15 != 0 or @pasture.standing() > keep_standing { continue }
+    barest = List
+      .filled_by(12, _ => field.random_place(edit rng))
+      .filter(place => Crop.grass.grows_at(place, @season.drought()))
+      .min_by(place => field.cells_within(place, 11).sum(cell => @pasture.leaves[cell]))
+    if barest is some(place) { @plant(:grass, place) }
+  }
+}
+
+// A band of at least 25, from a single clump.
+fn World.provoked() -> World {
+  var world = World.without_wind()
+  world.plant(:aloe, vec2(0, 0))
+  while world.population.marching() < 25 { world.step() }
+  world
+}
+
+test "careful planting wins the first season" {
+  set_time_limit(2m)
+  var world = World.without_wind()
+  world.tend_for(120, 2600)
+  expect world.reports[0].percent_green() >= 95
+}
+
+test "left to the wind, a swarm forms and flies off, and the next season starts afresh" {
+  set_time_limit(2m)
+  var world = World(1)
+  world.run_for(120)
+  report = world.reports[0]
+  expect report.swarmed > 100 and report.green + report.swarmed + report.starved == 330
+  expect (world.season.number, world.pasture.in_basket) == (2, supply)
+  expect (world.population.insects.size, world.population.marching()) == (360, 0)
+  expect world.pasture.planted == world.pasture.standing() + world.pasture.eaten
+
+  worn = world.history.wear.footfalls.sum()
+  world.step()
+  expect not world.history.has_outbreak() and world.history.wear.footfalls.sum() == worn > 0
+}
+
+test "even if every insect starves, the rain hatches more" {
+  set_time_limit(2m)
+  var world = World.without_wind()
+  world.run_for(120)
+  expect (world.reports[0].starved, world.reports[0].percent_green()) == (330, 0)
+  expect (world.population.insects.size, world.starved_this_season) == (360, 0)
+}
+
+test "a hungry band keeps together, marches one way, and recruits where there's no food" {
+  set_time_limit(2m)
+  var world = World.provoked()
+  while world.pasture.standing() > 0 { world.step() }
+  world.run_for(3)
+  before = world.population.marching()
+  world.run_for(10)
+
+  band = world.population.figures().filter(figure => figure.is_gregarious)
+  in_step = band.count(
+    one => band.count(
+      other => (other.at - one.at).length() < 6 and other.facing.dot(one.facing) > 0.7
+    ) > 3
+  )
+  expect band.size > before and in_step > band.size * 3 / 4
+}
+
+test "a band that's fed on wide grass slowly calms" {
+  set_time_limit(2m)
+  var world = World.provoked()
+  world.tend_for(20, 6000)
+  peak = world.population.marching()
+  expect peak >= 25
+  world.tend_for(75, 6000)
+  expect world.reports.is_empty() and world.starved_this_season < 10
+  expect world.population.marching() < peak / 2
+}

@@ -1,6 +1,7 @@
-import shading { vec2 }
-import test_tabs { css, open_tab, wait }
-import ./viewer { click_at, color_at, count_near, draw_a_frame, open_field, point_at }
+import shading { Vec2, direction, vec2 }
+import test_tabs { BrowserTab, css, open_tab, wait }
+import ./traces { Happening, Trace }
+import ./viewer { Twin, click_at, color_at, count_near, draw_a_frame, open_field, point_at }
 import ./world { World }
 
 with test_tabs
@@ -25,15 +26,12 @@ test "the riverbed is dark, the high ground is pale, and the dunes are red" {
 test "each insect is drawn in green where it stands" {
   set_time_limit(3m)
   tab = open_field()
-  wait(1s)
-  draw_a_frame(tab)
-
-  var twin = World(1)
-  twin.is_wind_sowing = false
-  for _ in 0..36 { twin.step() }
-  resting =
-    twin.population.insects.filter(insect => insect.body.paces < 0.05 and insect.temper.level == 0)
-  for insect in resting[..10] { expect color_at(tab, insect.body.at).is_insect_green() }
+  var twin = Twin(false)
+  twin.show_when(tab, world => world.seconds() > 3)
+  calm = twin.world.population.insects.filter(insect => insect.temper.level == 0)
+  for insect in calm[..20] {
+    expect color_at(tab, insect.body.at + insect.body.facing * 0.25).is_insect_green()
+  }
 }
 
 test "each crop comes up where it's planted, and comes out of the basket" {
@@ -135,4 +133,65 @@ test "the top bar follows a season in which nothing is planted" {
   wait(40s)
   expect tab.is_visible("Season 2 · The lean year · rain in 2:00")
   expect tab.texts(css(".census dd")) == ["360", "0", "0", "0"]
+}
+
+fn young_trace(world: World, happening: Happening) -> Trace? {
+  world.traces.all.first_where(trace => trace.happening == happening and 0.1 < trace.age < 0.4)
+}
+
+fn colors_around(tab: BrowserTab, center: Vec2, radius: F32) -> List<viewer.Color> {
+  List.filled_by(20, k => color_at(tab, center + direction(F32(k) * 0.314) * radius))
+}
+
+test "a bump sparks, joining sends out a yellow ring, and calming a pale blue one" {
+  set_time_limit(3m)
+  tab = open_field()
+  tab.click("Wind sows")
+  var twin = Twin(true)
+  for happening in [Happening.bump, Happening.joining, Happening.calming] {
+    twin.show_when(tab, world => young_trace(world, happening) is not none)
+    trace = young_trace(twin.world, happening) else panic("the twin ran until there was one")
+    ring = colors_around(
+      tab,
+      trace.figure.at,
+      if happening == :bump { 1.1 } else { trace.age.sqrt() * 4 },
+    )
+    match happening {
+      :bump => expect ring.count(color => color.brightness() > 150 and color.b > 130) >= 3
+      :joining => expect ring.count(color => color.r > 170 and color.r > color.b + 80) >= 15
+      else => expect ring.count(color => color.b > 150 and color.g > color.r + 30) >= 15
+    }
+
+    pasture = twin.world.pasture
+    accounts = [pasture.in_basket, pasture.planted, pasture.standing(), pasture.eaten]
+    expect tab.texts(css(".food dd")) == accounts.map(leaves => leaves.with_commas())
+    expect tab.texts(css(".census .yellow dd")) == ["{twin.world.population.marching()}"]
+  }
+}
+
+test "a starved insect leaves a gray husk" {
+  set_time_limit(3m)
+  tab = open_field()
+  var twin = Twin(false)
+  twin.show_when(tab, world => world.population.insects.is_empty())
+  for husk in twin.world.traces.all.filter(trace => trace.happening == :death).reversed()[..10] {
+    color = color_at(tab, husk.figure.at + husk.figure.facing * 0.2)
+    expect color.b > 110 and (color.r - color.g).abs() < 25
+  }
+}
+
+test "rain splashes at the end of a season, and the swarm flies off over the dunes" {
+  set_time_limit(3m)
+  tab = open_field()
+  tab.click("Wind sows")
+  eastern_dunes = List.filled_by(120, k => vec2(73, F32(k) * 0.5 - 40))
+  wait(119s)
+  draw_a_frame(tab)
+  expect not eastern_dunes.any(place => color_at(tab, place).is_swarm_yellow())
+  expect count_near(tab, vec2(-66, 40), 3, color => color.b > 95) == 0
+
+  wait(3.4s)
+  draw_a_frame(tab)
+  expect eastern_dunes.any(place => color_at(tab, place).is_swarm_yellow())
+  expect count_near(tab, vec2(-66, 40), 3, color => color.b > 95) > 0
 }

@@ -1,6 +1,6 @@
 // A season runs from one rain to the next. Each of the first few has more mouths and less damp
 // ground than the one before, and the same supply of food.
-import shading { mix }
+import shading { mix, smoothstep }
 import ./ticks
 
 pub const length_in_seconds = 120
@@ -29,12 +29,25 @@ pub fn Season.progress(self) -> F32 { F32(@tick) / F32(length_in_ticks) }
 
 pub fn Season.seconds_left(self) -> Int { (length_in_ticks - @tick).ceil_div(ticks.per_second) }
 
-// After the worst year, the kind one comes around again.
-pub fn Season.climate(self) -> Climate { Climate.all[(@number - 1) % Climate.all.size] }
+pub fn Season.climate(self) -> Climate { climate_of(@number) }
 
-pub fn Season.drought(self) -> F32 {
-  mix(@climate().first_drought, @climate().last_drought, @progress())
+// After the worst year, the kind one comes around again.
+fn climate_of(number: Int) -> Climate { Climate.all[(number - 1) % Climate.all.size] }
+
+// How hard it's raining, from 0 to 1. The first season begins just after its rain.
+pub fn Season.rain(self) -> F32 {
+  if @number == 1 { return 0 }
+  smoothstep(0, 0.8, @seconds()) * smoothstep(7, 4, @seconds())
 }
+
+// The rain takes a few seconds to undo the last season's drought.
+pub fn Season.drought(self) -> F32 {
+  drying = mix(@climate().first_drought, @climate().last_drought, @progress())
+  if @number == 1 { return drying }
+  mix(climate_of(@number - 1).last_drought, drying, smoothstep(0, 4, @seconds()))
+}
+
+fn Season.seconds(self) -> F32 { F32(@tick) * ticks.seconds }
 
 // What became of a season's insects.
 pub data Report { number: Int, title: Text, green: Int, swarmed: Int, starved: Int }

@@ -1,6 +1,7 @@
 // Helpers for the tests that open the page and look at its picture.
 import shading { Vec2, vec2 }
 import test_tabs { BrowserTab, css, open_blank_tab, wait }
+import ./world { World }
 
 // In a window of this size, a pace is exactly six pixels. The wind is stopped before it sows.
 pub fn open_field() -> BrowserTab {
@@ -62,4 +63,25 @@ pub fn click_at(tab: BrowserTab, place: Vec2) {
   point_at(tab, place)
   tab.pointer_down()
   tab.pointer_up()
+}
+
+// The page's world starts from a known seed, so a test can run a twin of it to learn where
+// everything should be. A frame is six ticks.
+pub type Twin { pub readonly world: World, frames_ahead: Int = 0 }
+
+pub fn Twin.new(is_wind_sowing: Bool) -> Twin {
+  var world = World(1)
+  world.is_wind_sowing = is_wind_sowing
+  Twin { world }
+}
+
+// Runs until there's something to see, and then brings the page to the same moment and draws it.
+pub fn Twin.show_when(edit self, tab: BrowserTab, is_ready: fn(World) -> Bool) {
+  while @frames_ahead < 2 or not is_ready(@world) {
+    for _ in 0..6 { @world.step() }
+    @frames_ahead += 1
+  }
+
+  wait(200ms * (replace(edit @frames_ahead, 0) - 2))
+  draw_a_frame(tab)
 }

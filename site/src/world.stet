@@ -8,6 +8,7 @@ import ./population { Population }
 import ./rules/pasture { Pasture }
 import ./season { Report, Season }
 import ./ticks
+import ./traces { Traces }
 import ./wind
 
 pub type World {
@@ -15,6 +16,7 @@ pub type World {
   pub readonly pasture: Pasture = Pasture(),
   pub readonly greenery: Greenery = Greenery(),
   pub readonly history: History = History(),
+  pub readonly traces: Traces = Traces(),
   pub readonly season: Season = Season(),
   pub readonly reports: List<Report> = [],
   pub readonly starved_this_season: Int = 0,
@@ -43,16 +45,27 @@ pub fn World.step(edit self) {
     @plant(crop, place)
   }
 
-  @population.step(edit @pasture, edit @rng)
-  @starved_this_season += @population.remove_starved().size
+  @traces.step()
+  @step_insects()
   @greenery.step(@pasture)
   @history.record(@population.figures(), @seconds())
   if @season.is_over() { @change_season() }
 }
 
+fn World.step_insects(edit self) {
+  before = @population.figures()
+  @population.step(edit @pasture, edit @rng)
+  @traces.add_changes(before, @population.insects)
+  for insect in @population.remove_starved() {
+    @traces.add(:death, insect)
+    @starved_this_season += 1
+  }
+}
+
 // When the rain comes, the swarm flies off, and hatchlings join those who stayed green.
 fn World.change_season(edit self) {
   swarm = @population.remove_marchers()
+  for insect in swarm { @traces.add(:flight, insect) }
   @reports.push(Report {
     number: @season.number,
     title: @season.climate().title,

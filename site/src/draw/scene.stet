@@ -4,9 +4,11 @@ import graphics { Frame }
 import shading { black }
 import ../camera { Camera }
 import ../world { World }
+import ./flashes
 import ./ground
 import ./locusts
 import ./plants
+import ./rain
 import ./reticle { Aim }
 import ./scars
 import ./stage { Stage }
@@ -19,6 +21,7 @@ pub fn draw(canvas: HTMLCanvasElement, world: World, camera: Camera, between: F3
     blur: camera.frame().size.y / F32(frame.height),
     seconds: world.seconds(between),
     drought: world.season.drought(),
+    rain: world.season.rain(),
   }
 
   stripped = scars.survey(world.history, stage.seconds)
@@ -26,7 +29,9 @@ pub fn draw(canvas: HTMLCanvasElement, world: World, camera: Camera, between: F3
     pass.camera = camera.frame()
     ground.draw(edit pass, stage, stripped)
     plants.draw(edit pass, stage, world.greenery)
-    locusts.draw(edit pass, stage, world.population.insects, between)
+    locusts.draw(edit pass, stage, world.population.insects, world.traces.all, between)
+    flashes.draw(edit pass, stage, world.traces.all)
+    if stage.rain > 0 { rain.draw(edit pass, stage) }
     if aim is some(ring) { reticle.draw(edit pass, stage, ring) }
   })
 }

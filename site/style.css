@@ -78,3 +78,5 @@ footer.bar { bottom: 0; }
 .calendar p { margin: 0; color: var(--faded); font-size: 12px; font-variant-numeric: tabular-nums; }
 
 .wind { display: flex; align-items: center; gap: 8px; padding-inline: 10px; font-size: 13px; }
+
+.zoom { position: fixed; right: 8px; bottom: 72px; width: 160px; }

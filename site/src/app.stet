@@ -1,7 +1,9 @@
 // The page: it finds a GPU, runs the game on each frame, and lays out the controls.
 import browser
 import gpu
+import extra/zoomable/buttons as zoom
 import widgets/tooltips { Tooltips }
+import ./camera { closest_zoom }
 import ./game
 import ./hand
 import ./panels/census { Calendar, Census }
@@ -48,10 +50,19 @@ view Page() {
       on.pointermove={hand.move(event)}
       on.pointerup={hand.lift(event)}
       on.pointercancel={hand.cancel(event)}
+      on.wheel.prevent={hand.turn_wheel(event)}
+      on.contextmenu={event.prevent_default()}
       on.pointerleave={hand.leave()}
     ></canvas>
     <OutbreakMarkers/>
     <header class="bar"><Calendar/><Census/></header>
+    <div class="zoom">
+      <zoom.Buttons
+        can_zoom_in={game.camera.zoom < closest_zoom}
+        can_zoom_out={game.camera.zoom > 1}
+        on.zoom={game.zoom_by(F32(value))}
+      />
+    </div>
     <footer class="bar"><Tools/><FoodAccounts/></footer>
     <Tooltips/>
     if @has_gpu == false {

@@ -195,3 +195,25 @@ test "rain splashes at the end of a season, and the swarm flies off over the dun
   expect eastern_dunes.any(place => color_at(tab, place).is_swarm_yellow())
   expect count_near(tab, vec2(-66, 40), 3, color => color.b > 95) > 0
 }
+
+test "a pinch zooms in on the field, and plants nothing" {
+  set_time_limit(3m)
+  tab = open_field()
+  wait(400ms)
+  tab.click("Aloe")
+  click_at(tab, vec2(0, 0))
+
+  canvas = css("canvas")
+  tab.finger_down(canvas, 414, 330, finger: 1)
+  tab.finger_down(canvas, 474, 330, finger: 2)
+  tab.finger_move(canvas, 264, 330, finger: 1)
+  tab.finger_move(canvas, 624, 330, finger: 2)
+  tab.finger_up(finger: 1)
+  tab.finger_up(finger: 2)
+  wait(1s)
+  draw_a_frame(tab)
+
+  // The clump's edge is now about twenty of the old paces from the middle.
+  expect count_near(tab, vec2(10, 0), 4, color => color.is_plant_green()) > 12
+  expect tab.texts(css(".food dd"))[1] == "480"
+}

@@ -1,12 +1,18 @@
 // Which part of the field the window shows.
-import shading { Camera2d, Quad, Vec2, vec2 }
+import shading { Camera2d, Quad, Vec2, clamp, vec2 }
 import ./field
 
 // This many pixels are left free for the bars above and below the field.
 const margins = vec2(24, 170)
 
-// `window` is in CSS pixels.
-pub type Camera { window: Vec2 = vec2(1440, 900) }
+pub const closest_zoom: F32 = 6
+
+// `window` is in CSS pixels, and `center` is a place in the field. A zoom of 1 shows all of it.
+pub type Camera {
+  window: Vec2 = vec2(1440, 900),
+  center: Vec2 = Vec2.zero(),
+  pub readonly zoom: F32 = 1,
+}
 
 pub fn Camera.new() -> Camera { Camera {} }
 
@@ -24,12 +30,12 @@ pub fn Camera.turn_quad(self, quad: Quad) -> Quad {
 
 pub fn Camera.pixels_per_pace(self) -> F32 {
   fit = (@window - margins).max(@window * 0.7) / @turn(field.size)
-  min(fit.x, fit.y)
+  min(fit.x, fit.y) * @zoom
 }
 
 pub fn Camera.frame(self) -> Camera2d {
   size = @window / @pixels_per_pace()
-  Camera2d { top_left: size / -2, size }
+  Camera2d { top_left: @turn(@center) - size / 2, size }
 }
 
 pub fn Camera.place_under(self, pixel: Vec2) -> Vec2 {
@@ -38,4 +44,19 @@ pub fn Camera.place_under(self, pixel: Vec2) -> Vec2 {
 
 pub fn Camera.pixel_of(self, place: Vec2) -> Vec2 {
   (@turn(place) - @frame().top_left) * @pixels_per_pace()
+}
+
+// Zooms by a factor, and carries what was under one pixel to another.
+pub fn Camera.drag(edit self, from: Vec2, to: Vec2, factor: F32) {
+  held = @place_under(from)
+  @zoom = clamp(@zoom * factor, 1, closest_zoom)
+  @look_at(@center + held - @place_under(to))
+}
+
+pub fn Camera.zoom_by(edit self, factor: F32) { @drag(@window / 2, @window / 2, factor) }
+
+// The camera stops at the field's edges, so that the field can't be lost.
+fn Camera.look_at(edit self, place: Vec2) {
+  slack = field.size / 2 * (1 - 1 / @zoom)
+  @center = place.max(slack * -1).min(slack)
 }

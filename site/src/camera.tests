@@ -8,3 +8,16 @@ test "the field fits a wide window, and stands on end in a tall one" {
   expect (camera.pixel_of(vec2(72, -10)) - vec2(162, 860)).length() < 0.01
   expect (camera.place_under(vec2(162, 860)) - vec2(72, -10)).length() < 0.01
 }
+
+test "a zoom keeps the same place under the pointer, and zooming out shows the whole field again" {
+  var camera = Camera()
+  pointer = vec2(400, 300)
+  place = camera.place_under(pointer)
+  camera.drag(pointer, pointer, 3)
+  expect camera.zoom == 3 and (camera.place_under(pointer) - place).length() < 0.01
+
+  camera.drag(pointer, vec2(90_000, 0), 100)
+  expect camera.zoom == closest_zoom and field.is_inside(camera.center)
+  camera.zoom_by(0)
+  expect camera.place_under(pointer) == place
+}

@@ -32,6 +32,10 @@ pub fn plant(crop: Crop, place: Vec2) {
 
 pub fn toggle_wind() { @world.is_wind_sowing = not @world.is_wind_sowing }
 
+pub fn drag_camera(from: Vec2, to: Vec2, factor: F32) { @camera.drag(from, to, factor) }
+
+pub fn zoom_by(factor: F32) { @camera.zoom_by(factor) }
+
 pub fn draw(canvas: HTMLCanvasElement, aim: Aim?) {
   graphics.resize_to_display(canvas)
   @camera.resize(vec2(F32(canvas.client_width), F32(canvas.client_height)))

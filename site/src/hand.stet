@@ -9,6 +9,7 @@ pub var crop = Crop.grass
 
 var pointers = Pointers.new()
 var hovered_pixel: Vec2? = none
+var is_panning = false
 var last_planted: Vec2? = none
 
 pub fn choose(chosen: Crop) { @crop = chosen }
@@ -18,23 +19,33 @@ pub fn aim() -> Aim? {
   Aim { at, crop: @crop, has_leaves: game.world.pasture.in_basket > 0 }
 }
 
+// Two fingers or another button move the camera. The last finger of a pinch plants nothing.
 pub fn press(event: PointerEvent) {
   @pointers.press(event)
+  @is_panning = event.button != 0 or @pointers.count() > 1
   @last_planted = none
 }
 
 pub fn move(event: PointerEvent) {
   @hovered_pixel = pixel(event.x, event.y)
-  if @pointers.move(event) is some(motion) { sow_along(motion) }
+  motion = @pointers.move(event) else return
+  if @is_panning { pan(motion) } else { sow_along(motion) }
 }
 
 pub fn lift(event: PointerEvent) {
-  if @pointers.lift(event) { sow(event.x, event.y) }
+  if @pointers.lift(event) and not @is_panning { sow(event.x, event.y) }
 }
 
 pub fn cancel(event: PointerEvent) { @pointers.cancel(event) }
 
 pub fn leave() { @hovered_pixel = none }
+
+pub fn turn_wheel(event: PointerEvent) { pan(gestures.wheel(event, always_zooms: true)) }
+
+fn pan(motion: Motion) {
+  to = pixel(motion.x, motion.y)
+  game.drag_camera(to - pixel(motion.dx, motion.dy), to, F32(motion.scale))
+}
 
 fn sow_along(motion: Motion) {
   sow(motion.x - motion.dx, motion.y - motion.dy)

@@ -80,3 +80,10 @@ footer.bar { bottom: 0; }
 .wind { display: flex; align-items: center; gap: 8px; padding-inline: 10px; font-size: 13px; }
 
 .zoom { position: fixed; right: 8px; bottom: 72px; width: 160px; }
+
+.study { position: fixed; bottom: 78px; left: 16px; width: 290px; padding: 10px 14px; color: var(--green); }
+.study.yellow { color: var(--yellow); }
+.study header { display: flex; justify-content: space-between; }
+.study h2 { margin: 0; color: inherit; font-size: 18px; }
+.study p { margin: 0; color: var(--faded); font-size: 12px; }
+.study > svg { display: block; width: 100%; margin-block: 6px; }

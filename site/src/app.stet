@@ -7,6 +7,7 @@ import ./camera { closest_zoom }
 import ./game
 import ./hand
 import ./panels/census { Calendar, Census }
+import ./panels/lens { StudyCard }
 import ./panels/markers { OutbreakMarkers }
 import ./panels/toolbar { FoodAccounts, Tools }
 
@@ -63,6 +64,7 @@ view Page() {
         on.zoom={game.zoom_by(F32(value))}
       />
     </div>
+    <StudyCard/>
     <footer class="bar"><Tools/><FoodAccounts/></footer>
     <Tooltips/>
     if @has_gpu == false {

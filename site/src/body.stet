@@ -18,6 +18,9 @@ pub data Body {
 
 pub fn Body.new(at: Vec2, facing: Vec2) -> Body { Body { at, was_at: at, facing } }
 
+// Its place at a moment that's `between` the last two ticks, from 0 to 1.
+pub fn Body.place(self, between: F32) -> Vec2 { @was_at.mix(@at, between) }
+
 pub fn Body.is_hopping(self) -> Bool { @hop_ticks > 0 }
 
 pub fn Body.hop(edit self, toward: Vec2) {

@@ -1,5 +1,5 @@
 // Which part of the field the window shows.
-import shading { Camera2d, Quad, Vec2, clamp, vec2 }
+import shading { Camera2d, Quad, Vec2, clamp, mix, vec2 }
 import ./field
 
 // This many pixels are left free for the bars above and below the field.
@@ -55,8 +55,14 @@ pub fn Camera.drag(edit self, from: Vec2, to: Vec2, factor: F32) {
 
 pub fn Camera.zoom_by(edit self, factor: F32) { @drag(@window / 2, @window / 2, factor) }
 
+// Moves part of the way to a place and a zoom.
+pub fn Camera.glide(edit self, place: Vec2, zoom: F32, share: F32) {
+  @zoom = mix(@zoom, zoom, share)
+  @look_at(@center.mix(place, share))
+}
+
 // The camera stops at the field's edges, so that the field can't be lost.
 fn Camera.look_at(edit self, place: Vec2) {
-  slack = field.size / 2 * (1 - 1 / @zoom)
+  slack = field.size / 2 * (1 - 1 / (@zoom * @zoom))
   @center = place.max(slack * -1).min(slack)
 }

@@ -7,11 +7,18 @@ import ./camera { Camera }
 import ./crops { Crop }
 import ./draw/reticle { Aim }
 import ./draw/scene
+import ./study { Study }
 import ./ticks
 import ./world { World }
 
+const lens_zoom: F32 = 3.5
+
 pub var world = World(1)
 pub var camera = Camera()
+pub var study: Study? = none
+
+// The camera follows the studied insect until the player moves it.
+var is_following = false
 
 // The part of a tick that has passed since the last whole one.
 var between = 0.0
@@ -20,8 +27,27 @@ pub fn advance(seconds: F64) {
   @between += seconds * F64(ticks.per_second)
   while @between >= 1 {
     @world.step()
+    if edit @study is some(notes) { notes.step(@world.population.insects) }
     @between -= 1
   }
+
+  if @is_following and studied_place() is some(place) {
+    @camera.glide(place, lens_zoom, F32(1 - (seconds * -3).exp()))
+  }
+}
+
+fn studied_place() -> Vec2? {
+  notes = try @study
+  if notes.is_gone { none } else { notes.insect.body.place(F32(@between)) }
+}
+
+pub fn begin_study(place: Vec2) {
+  @study = Study.of_nearest(@world.population.insects, place)
+  @is_following = true
+}
+
+pub fn end_study() {
+  if @study.take() is not none { zoom_by(0) }
 }
 
 // Once the player plants, the wind leaves the basket to them.
@@ -32,12 +58,18 @@ pub fn plant(crop: Crop, place: Vec2) {
 
 pub fn toggle_wind() { @world.is_wind_sowing = not @world.is_wind_sowing }
 
-pub fn drag_camera(from: Vec2, to: Vec2, factor: F32) { @camera.drag(from, to, factor) }
+pub fn drag_camera(from: Vec2, to: Vec2, factor: F32) {
+  @is_following = false
+  @camera.drag(from, to, factor)
+}
 
-pub fn zoom_by(factor: F32) { @camera.zoom_by(factor) }
+pub fn zoom_by(factor: F32) {
+  @is_following = false
+  @camera.zoom_by(factor)
+}
 
 pub fn draw(canvas: HTMLCanvasElement, aim: Aim?) {
   graphics.resize_to_display(canvas)
   @camera.resize(vec2(F32(canvas.client_width), F32(canvas.client_height)))
-  scene.draw(canvas, @world, @camera, F32(@between), aim)
+  scene.draw(canvas, @world, @camera, F32(@between), aim, studied_place())
 }

@@ -5,18 +5,24 @@ import ./crops { Crop }
 import ./draw/reticle { Aim }
 import ./game
 
-pub var crop = Crop.grass
+pub type Tool = seeds(Crop) | lens
+
+pub var tool = Tool.seeds(:grass)
 
 var pointers = Pointers.new()
 var hovered_pixel: Vec2? = none
 var is_panning = false
 var last_planted: Vec2? = none
 
-pub fn choose(chosen: Crop) { @crop = chosen }
+pub fn choose(chosen: Tool) {
+  @tool = chosen
+  if chosen != :lens { game.end_study() }
+}
 
 pub fn aim() -> Aim? {
+  :seeds(crop) = @tool else return none
   at = game.camera.place_under(try @hovered_pixel)
-  Aim { at, crop: @crop, has_leaves: game.world.pasture.in_basket > 0 }
+  Aim { at, crop, has_leaves: game.world.pasture.in_basket > 0 }
 }
 
 // Two fingers or another button move the camera. The last finger of a pinch plants nothing.
@@ -29,11 +35,11 @@ pub fn press(event: PointerEvent) {
 pub fn move(event: PointerEvent) {
   @hovered_pixel = pixel(event.x, event.y)
   motion = @pointers.move(event) else return
-  if @is_panning { pan(motion) } else { sow_along(motion) }
+  if @is_panning or @tool == :lens { pan(motion) } else { sow_along(motion) }
 }
 
 pub fn lift(event: PointerEvent) {
-  if @pointers.lift(event) and not @is_panning { sow(event.x, event.y) }
+  if @pointers.lift(event) and not @is_panning { use_tool(event.x, event.y) }
 }
 
 pub fn cancel(event: PointerEvent) { @pointers.cancel(event) }
@@ -48,15 +54,22 @@ fn pan(motion: Motion) {
 }
 
 fn sow_along(motion: Motion) {
-  sow(motion.x - motion.dx, motion.y - motion.dy)
-  sow(motion.x, motion.y)
+  use_tool(motion.x - motion.dx, motion.y - motion.dy)
+  use_tool(motion.x, motion.y)
+}
+
+fn use_tool(x: F64, y: F64) {
+  place = game.camera.place_under(pixel(x, y))
+  match @tool {
+    :seeds(crop) => sow(crop, place)
+    :lens => game.begin_study(place)
+  }
 }
 
 // A drag lays patches side by side, so that a slow hand doesn't heap them up.
-fn sow(x: F64, y: F64) {
-  place = game.camera.place_under(pixel(x, y))
-  if @last_planted is some(last) and (place - last).length() < @crop.radius * 1.7 { return }
-  game.plant(@crop, place)
+fn sow(crop: Crop, place: Vec2) {
+  if @last_planted is some(last) and (place - last).length() < crop.radius * 1.7 { return }
+  game.plant(crop, place)
   @last_planted = place
 }
 

@@ -42,7 +42,7 @@ fn walker(insect: Insect, between: F32) -> Locust {
   height = sin(saturate((F32(body.hop_ticks) - between) / F32(ticks_in_hop)) * pi)
   growth = 0.4 + smoothstep(0, 1, insect.seconds_old) * 0.6
   Locust {
-    at: body.was_at.mix(body.at, between),
+    at: body.place(between),
     facing: body.facing,
     coat: if temper.is_gregarious() { :yellow } else { :green },
     quirk: random(insect.id),

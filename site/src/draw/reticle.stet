@@ -1,4 +1,4 @@
-// The ring under the pointer, which shows where the chosen crop would take.
+// Rings that point things out: where the chosen crop would take, and who is under the lens.
 import gpu
 import graphics { RenderPass }
 import shading { Quad, Rgba, Vec2, abs, srgb, transparent }
@@ -30,4 +30,16 @@ fn Aim.color_at(self, place: Vec2, stage: Stage) -> Rgba {
   paint(edit color, tint, coverage(outside, stage.blur) * 0.07)
   paint(edit color, tint, coverage(dash, stage.blur) * 0.8)
   color
+}
+
+pub fn draw_halo(edit pass: RenderPass, stage: Stage, place: Vec2) {
+  pass.draw_quads(
+    gpu.Buffer.of([place]),
+    :alpha,
+    center => stage.camera.turn_quad(Quad.square(center, 3)),
+    (pixel, center) => {
+      ring = abs((stage.place_of(pixel) - center).length() - 2.2) - stage.blur * 1.2
+      welcome.with_alpha(coverage(ring, stage.blur) * 0.85)
+    },
+  )
 }

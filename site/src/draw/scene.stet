@@ -1,7 +1,7 @@
 // Draws the world, from the ground up.
 import browser
 import graphics { Frame }
-import shading { black }
+import shading { Vec2, black }
 import ../camera { Camera }
 import ../world { World }
 import ./flashes
@@ -14,7 +14,14 @@ import ./scars
 import ./stage { Stage }
 
 // `between` is how far the picture is from the last tick to the next, from 0 to 1.
-pub fn draw(canvas: HTMLCanvasElement, world: World, camera: Camera, between: F32, aim: Aim?) {
+pub fn draw(
+  canvas: HTMLCanvasElement,
+  world: World,
+  camera: Camera,
+  between: F32,
+  aim: Aim?,
+  studied: Vec2?,
+) {
   frame = Frame.new(canvas)
   stage = Stage {
     camera,
@@ -33,5 +40,6 @@ pub fn draw(canvas: HTMLCanvasElement, world: World, camera: Camera, between: F3
     flashes.draw(edit pass, stage, world.traces.all)
     if stage.rain > 0 { rain.draw(edit pass, stage) }
     if aim is some(ring) { reticle.draw(edit pass, stage, ring) }
+    if studied is some(place) { reticle.draw_halo(edit pass, stage, place) }
   })
 }

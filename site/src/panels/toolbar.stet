@@ -10,9 +10,9 @@ pub view Tools() {
       <button
         class="ghost"
         aria-label={crop.label}
-        aria-pressed={hand.crop == crop}
+        aria-pressed={hand.tool == :seeds(crop)}
         data-tip={advice(crop)}
-        on.click={hand.choose(crop)}
+        on.click={hand.choose(:seeds(crop))}
       >
         match crop {
           :grass => <Icon name={icons.sprout}/>
@@ -22,6 +22,16 @@ pub view Tools() {
         <span>{crop.label}<small>{summary(crop)}</small></span>
       </button>
     }
+    <button
+      class="ghost"
+      aria-label="Lens"
+      aria-pressed={hand.tool == :lens}
+      data-tip="Pick an insect, and watch its record of bumps rise and fade."
+      on.click={hand.choose(:lens)}
+    >
+      <Icon name={icons.search}/>
+      <span>"Lens"<small>"follow one"</small></span>
+    </button>
     <label class="wind" data-tip="The wind sows from your basket, and none too wisely.">
       <input
         type="checkbox"

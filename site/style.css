@@ -66,7 +66,7 @@ footer.bar { bottom: 0; }
   background: #21161acc;
   font: 600 11px/18px var(--font-sans);
   text-align: center;
-  pointer-events: none;
+  cursor: help;
 }
 .marker.raging { color: var(--yellow); }
 

@@ -104,6 +104,13 @@ test "a rich clump turns them yellow, and they strip the ground around it" {
   expect tab.texts(css(".marker")) == ["1"]
   (marker, (x, y)) = (tab.bounding_box(css(".marker")), viewer.pixel_of(place))
   expect (marker.x - x).abs() < 45 and (marker.y - y).abs() < 45
+
+  // Pointing at the marker dims all but the ground that this outbreak stripped.
+  undimmed = color_at(tab, vec2(-30, 37)).brightness()
+  tab.hover("Outbreak 1")
+  draw_a_frame(tab)
+  expect color_at(tab, vec2(-30, 37)).brightness() < undimmed - 30
+  expect count_near(tab, place, 4, color => color.r > 100) >= 30
 }
 
 test "the wind sows until the player plants" {

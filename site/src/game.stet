@@ -16,6 +16,7 @@ const lens_zoom: F32 = 3.5
 pub var world = World(1)
 pub var camera = Camera()
 pub var study: Study? = none
+var recalled_outbreak: Int? = none
 
 // The camera follows the studied insect until the player moves it.
 var is_following = false
@@ -58,6 +59,8 @@ pub fn plant(crop: Crop, place: Vec2) {
 
 pub fn toggle_wind() { @world.is_wind_sowing = not @world.is_wind_sowing }
 
+pub fn recall(outbreak: Int?) { @recalled_outbreak = outbreak }
+
 pub fn drag_camera(from: Vec2, to: Vec2, factor: F32) {
   @is_following = false
   @camera.drag(from, to, factor)
@@ -71,5 +74,6 @@ pub fn zoom_by(factor: F32) {
 pub fn draw(canvas: HTMLCanvasElement, aim: Aim?) {
   graphics.resize_to_display(canvas)
   @camera.resize(vec2(F32(canvas.client_width), F32(canvas.client_height)))
-  scene.draw(canvas, @world, @camera, F32(@between), aim, studied_place())
+  highlights = scene.Highlights { aim, insect_at: studied_place(), outbreak: @recalled_outbreak }
+  scene.draw(canvas, @world, @camera, F32(@between), highlights)
 }

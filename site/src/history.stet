@@ -15,11 +15,14 @@ pub data Outbreak { key number: Int, origin: Vec2, began: F32, ended: F32? = non
 // Which way the latest marchers crossed a cell, and when.
 pub data Track { heading: Vec2 = vec2(1, 0), seconds: F32 = 0 }
 
+// `wear` is from all marchers ever, and `footprints` has each outbreak's own share of it.
 pub type History {
   pub readonly wear: Wear = Wear(),
   pub readonly tracks: List<Track>,
   pub readonly outbreaks: List<Outbreak> = [],
+  pub readonly footprints: List<Wear> = [],
 }
+  claim @footprints.size == @outbreaks.size
 
 pub fn History.new() -> History { History { tracks: List.filled(cell_count, Track {}) } }
 
@@ -33,19 +36,21 @@ pub fn History.record(edit self, figures: [Figure], seconds: F32) {
   claim @outbreaks.size >= old @outbreaks.size
 
   marchers = figures.filter(figure => figure.is_gregarious)
-  for marcher in marchers { @tread(marcher, seconds) }
   @follow_outbreak(marchers, seconds)
+  for marcher in marchers { @tread(marcher, seconds) }
 }
 
 fn History.tread(edit self, marcher: Figure, seconds: F32) {
   cell = field.cell_at(marcher.at)
   @wear.tread(cell)
+  if @has_outbreak() { @footprints[@footprints.size - 1].tread(cell) }
   @tracks[cell] = Track { heading: @tracks[cell].heading.mix(marcher.facing, 0.1), seconds }
 }
 
 fn History.follow_outbreak(edit self, marchers: [Figure], seconds: F32) {
   if not @has_outbreak() {
     if marchers.size < outbreak_size { return }
+    @footprints.push(Wear())
     @outbreaks.push(Outbreak {
       number: @outbreaks.size + 1,
       origin: thickest(marchers),

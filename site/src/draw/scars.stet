@@ -1,27 +1,32 @@
 // Stripped ground. It's red while it's raw and bleaches with age, and each time its wear triples,
 // another layer of the clay shows.
 import gpu
-import graphics { Grid }
-import shading { Rgb, Vec2, direction, exp, fract, ln, noise, saturate, smoothstep, srgb, vec2 }
+import graphics { Grid, RenderPass }
+import shading {
+  Rgb, Vec2, black, direction, exp, fract, ln, noise, saturate, smoothstep, srgb, vec2,
+}
 import ../field
-import ../history { History }
+import ../history { Track }
 import ../rules/grid { cell_count, columns, rows }
+import ../rules/wear { Wear }
 import ./shapes { coverage, dice, limb, terraced }
+import ./stage { Stage }
 
 const raw_clay = srgb(0xc4643c)
 const deep_raw_clay = srgb(0x9c3a34)
-const old_clay = srgb(0xc9a58a)
-const deep_old_clay = srgb(0x8f7488)
+const old_clay = srgb(0xcfae8a)
+const deep_old_clay = srgb(0x7c5560)
+const gold = srgb(0xffd21c)
 
 // `depth` is in layers, and `rawness` runs from 1 for fresh tracks down to 0.
 pub data Scar { depth: F32, rawness: F32, heading_x: F32, heading_y: F32 }
 pub Scar is vector
 
-pub fn survey(history: History, seconds: F32) -> Grid<Scar> {
+pub fn survey(wear: Wear, tracks: [Track], seconds: F32) -> Grid<Scar> {
   scars = List.filled_by(cell_count, cell => {
-    track = history.tracks[cell]
+    track = tracks[cell]
     Scar {
-      depth: ln(1 + F32(history.wear.footfalls[cell]) / 14) / ln(3),
+      depth: ln(1 + F32(wear.footfalls[cell]) / 22) / ln(3),
       rawness: exp((track.seconds - seconds) / 14),
       heading_x: track.heading.x,
       heading_y: track.heading.y,
@@ -56,4 +61,13 @@ fn Scar.scratches(self, place: Vec2, blur: F32) -> F32 {
   point = square.map(fract) - 0.35 - vec2(dice(square, 8), dice(square, 9)) * 0.3
   half = vec2(@heading_x, @heading_y).rotate(slant).normalize_or_zero() * 0.3 + 0.001
   coverage(limb(point, half * -1, half, 0.02, 0.06), blur)
+}
+
+// Outlines one outbreak's footprint in gold, and dims the rest of the ground.
+pub fn draw_footprint(edit pass: RenderPass, stage: Stage, footprint: Grid<Scar>) {
+  pass.fill_with_alpha(:premultiplied, pixel => {
+    scar = scar_at(footprint, stage.place_of(pixel))
+    inside = gold.opaque() * (0.05 + smoothstep(1.2, 1.05, scar.depth) * 0.75)
+    black.with_alpha(0.7).mix(inside, scar.bareness())
+  })
 }

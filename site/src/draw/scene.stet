@@ -1,8 +1,9 @@
 // Draws the world, from the ground up.
 import browser
-import graphics { Frame }
+import graphics { Frame, RenderPass }
 import shading { Vec2, black }
 import ../camera { Camera }
+import ../history { History }
 import ../world { World }
 import ./flashes
 import ./ground
@@ -13,14 +14,16 @@ import ./reticle { Aim }
 import ./scars
 import ./stage { Stage }
 
+// What the player is pointing at: where they'd plant, an insect, or an outbreak by its number.
+pub data Highlights { aim: Aim?, insect_at: Vec2?, outbreak: Int? }
+
 // `between` is how far the picture is from the last tick to the next, from 0 to 1.
 pub fn draw(
   canvas: HTMLCanvasElement,
   world: World,
   camera: Camera,
   between: F32,
-  aim: Aim?,
-  studied: Vec2?,
+  highlights: Highlights,
 ) {
   frame = Frame.new(canvas)
   stage = Stage {
@@ -31,15 +34,22 @@ pub fn draw(
     rain: world.season.rain(),
   }
 
-  stripped = scars.survey(world.history, stage.seconds)
   frame.render_to_screen(black, (edit pass) => {
     pass.camera = camera.frame()
-    ground.draw(edit pass, stage, stripped)
+    draw_land(edit pass, stage, world.history, highlights.outbreak)
     plants.draw(edit pass, stage, world.greenery)
     locusts.draw(edit pass, stage, world.population.insects, world.traces.all, between)
     flashes.draw(edit pass, stage, world.traces.all)
     if stage.rain > 0 { rain.draw(edit pass, stage) }
-    if aim is some(ring) { reticle.draw(edit pass, stage, ring) }
-    if studied is some(place) { reticle.draw_halo(edit pass, stage, place) }
+    if highlights.aim is some(aim) { reticle.draw(edit pass, stage, aim) }
+    if highlights.insect_at is some(place) { reticle.draw_halo(edit pass, stage, place) }
   })
+}
+
+fn draw_land(edit pass: RenderPass, stage: Stage, history: History, outbreak: Int?) {
+  ground.draw(edit pass, stage, scars.survey(history.wear, history.tracks, stage.seconds))
+  if outbreak is some(number) {
+    footprint = scars.survey(history.footprints[number - 1], history.tracks, stage.seconds)
+    scars.draw_footprint(edit pass, stage, footprint)
+  }
 }

@@ -1,4 +1,5 @@
-// A numbered marker stands where each outbreak began.
+// A numbered marker stands where each outbreak began. Pointing at one, or giving it the focus,
+// picks out the ground that its outbreak stripped.
 import ../game
 
 pub view OutbreakMarkers() {
@@ -6,15 +7,19 @@ pub view OutbreakMarkers() {
 
   for outbreak in @outbreaks {
     pixel = game.camera.pixel_of(outbreak.origin)
-    <span
-      class="marker"
+    <button
+      class="plain marker"
       class.raging={outbreak.ended is none}
-      role="img"
-      aria-label="Outbreak {outbreak.number} began here"
+      aria-label="Outbreak {outbreak.number}"
+      data-tip="It began here, and {outbreak.peak} marched at its height."
       style.left="{F64(pixel.x)}px"
       style.top="{F64(pixel.y)}px"
+      on.pointerenter={game.recall(outbreak.number)}
+      on.pointerleave={game.recall(none)}
+      on.focus={game.recall(outbreak.number)}
+      on.blur={game.recall(none)}
     >
       "{outbreak.number}"
-    </span>
+    </button>
   }
 }

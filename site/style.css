@@ -87,3 +87,18 @@ footer.bar { bottom: 0; }
 .study h2 { margin: 0; color: inherit; font-size: 18px; }
 .study p { margin: 0; color: var(--faded); font-size: 12px; }
 .study > svg { display: block; width: 100%; margin-block: 6px; }
+
+.advice {
+  flex: 1 1 0;
+  align-self: center;
+  margin: 0;
+  font-size: 15px;
+  line-height: 1.25;
+  text-align: center;
+  text-shadow: 0 1px 3px #000, 0 0 12px #000;
+  text-wrap: balance;
+}
+
+.notes { width: min(40rem, 94vw); max-width: none; }
+.notes h2 { font-family: var(--font-heading); font-size: 26px; font-weight: 500; }
+.toasts { --toasts-inset: 76px 16px auto auto; }

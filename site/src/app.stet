@@ -2,11 +2,13 @@
 import browser
 import gpu
 import extra/zoomable/buttons as zoom
+import widgets/toasts { ToastList }
 import widgets/tooltips { Tooltips }
 import ./camera { closest_zoom }
 import ./game
 import ./hand
-import ./panels/census { Calendar, Census }
+import ./panels/census { Advice, Calendar, Census }
+import ./panels/journal { Journal }
 import ./panels/lens { StudyCard }
 import ./panels/markers { OutbreakMarkers }
 import ./panels/toolbar { FoodAccounts, Tools }
@@ -42,6 +44,8 @@ task play {
 }
 
 view Page() {
+  var shows_journal = false
+
   <main class="dark">
     <canvas
       role="img"
@@ -56,7 +60,14 @@ view Page() {
       on.pointerleave={hand.leave()}
     ></canvas>
     <OutbreakMarkers/>
-    <header class="bar"><Calendar/><Census/></header>
+    <header class="bar">
+      <Calendar/>
+      <Advice/>
+      <Census/>
+      <div class="panel tools">
+        <button class="ghost" on.click={@shows_journal = true}>"Field journal"</button>
+      </div>
+    </header>
     <div class="zoom">
       <zoom.Buttons
         can_zoom_in={game.camera.zoom < closest_zoom}
@@ -66,6 +77,8 @@ view Page() {
     </div>
     <StudyCard/>
     <footer class="bar"><Tools/><FoodAccounts/></footer>
+    if @shows_journal { <Journal on.close={@shows_journal = false}/> }
+    <ToastList/>
     <Tooltips/>
     if @has_gpu == false {
       <p class="no-gpu" role="alert">"This page needs a browser with WebGPU."</p>

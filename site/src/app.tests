@@ -140,6 +140,8 @@ test "the top bar follows a season in which nothing is planted" {
   wait(40s)
   expect tab.is_visible("Season 2 · The lean year · rain in 2:00")
   expect tab.texts(css(".census dd")) == ["360", "0", "0", "0"]
+  expect tab.is_visible("A disaster: 0 stayed green, 0 flew off and 330 starved.")
+  expect tab.is_visible("Food is short, and they'll crowd onto what's left. Plant widely.")
 }
 
 fn young_trace(world: World, happening: Happening) -> Trace? {
@@ -248,4 +250,25 @@ test "the lens follows one insect, and shows its own record" {
 
   tab.click("Let it go")
   expect not tab.is_visible("Locust {picked.id}")
+}
+
+test "the journal starts empty, and then has the first season and its outbreak" {
+  set_time_limit(3m)
+  tab = open_field()
+  tab.click("Field journal")
+  expect tab.is_visible("The first season isn't over yet.")
+    and tab.is_visible("There have been none.")
+  tab.click("Back to the field")
+
+  tab.click("Wind sows")
+  var twin = Twin(true)
+  twin.show_when(tab, world => world.seconds() > 121)
+  tab.click("Field journal")
+  (report, outbreak) = (twin.world.reports[0], twin.world.history.outbreaks[0])
+  expect tab.texts(css("tbody tr > *"))
+    == ["1", "The kind year", "{report.green}", "{report.swarmed}", "{report.starved}"]
+  expect tab.has_text(
+    css("dialog li"),
+    "In season 1, {outbreak.peak} marched at its height. It lasted",
+  )
 }

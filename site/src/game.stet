@@ -3,6 +3,7 @@
 import browser
 import graphics
 import shading { Vec2, vec2 }
+import widgets/toasts
 import ./camera { Camera }
 import ./crops { Crop }
 import ./draw/reticle { Aim }
@@ -27,13 +28,21 @@ var between = 0.0
 pub fn advance(seconds: F64) {
   @between += seconds * F64(ticks.per_second)
   while @between >= 1 {
-    @world.step()
-    if edit @study is some(notes) { notes.step(@world.population.insects) }
+    step()
     @between -= 1
   }
 
   if @is_following and studied_place() is some(place) {
     @camera.glide(place, lens_zoom, F32(1 - (seconds * -3).exp()))
+  }
+}
+
+fn step() {
+  seasons_done = @world.reports.size
+  @world.step()
+  if edit @study is some(notes) { notes.step(@world.population.insects) }
+  if @world.reports.get(seasons_done) is some(report) {
+    toasts.show(report.headline(), duration: 10s)
   }
 }
 

@@ -1,5 +1,6 @@
 // A season runs from one rain to the next. Each of the first few has more mouths and less damp
 // ground than the one before, and the same supply of food.
+import fields { Fields }
 import shading { mix, smoothstep }
 import ./ticks
 
@@ -52,9 +53,16 @@ fn Season.seconds(self) -> F32 { F32(@tick) * ticks.seconds }
 // What became of a season's insects.
 pub data Report { number: Int, title: Text, green: Int, swarmed: Int, starved: Int }
 
+// The journal's table reads the fields by name.
+pub Report is Fields
+
 pub fn Report.percent_green(self) -> Int { @green * 100 / (@green + @swarmed + @starved) }
 
-pub table verdict(percent_green: Int) -> Str {
+pub fn Report.headline(self) -> Text {
+  "{verdict(@percent_green())}: {@green} stayed green, {@swarmed} flew off and {@starved} starved."
+}
+
+table verdict(percent_green: Int) -> Str {
   95..=100 => "A perfect peace"
   75..=94  => "A good season"
   40..=74  => "A troubled season"

@@ -1,4 +1,5 @@
 // The bar along the top: the season, and how the insects are faring.
+import ../advice
 import ../game
 
 pub view Calendar() {
@@ -10,6 +11,12 @@ pub view Calendar() {
     <h1>"When Grasshoppers Touch"</h1>
     <p>"Season {@number} · {@climate.title} · rain in {@left / 60}:{(@left % 60).zero_pad(2)}"</p>
   </hgroup>
+}
+
+pub view Advice() {
+  live line: Text = advice.for_world(game.world)
+
+  <p class="advice">{@line}</p>
 }
 
 pub view Census() {

@@ -1,0 +1,16 @@
+import shading { vec2 }
+
+test "the advice follows a game from bare ground to an outbreak and an empty basket" {
+  var world = World(1)
+  expect for_world(world).starts_with("Click or drag")
+  world.is_wind_sowing = false
+  expect for_world(world).starts_with("Food is short")
+  for x in -3..=3 { world.plant(:aloe, vec2(F32(x) * 8, 0)) }
+  expect for_world(world).starts_with("All is calm")
+  while for_world(world).starts_with("All is calm") { world.step() }
+  expect for_world(world).starts_with("Orange legs")
+  while not world.history.has_outbreak() { world.step() }
+  expect for_world(world).starts_with("A band is recruiting")
+  for x in -60..60 { world.plant(:aloe, vec2(F32(x), 20)) }
+  expect for_world(world).starts_with("The basket is empty")
+}

@@ -1,0 +1,48 @@
+// The field journal: how each season ended, and every outbreak so far.
+import extra/data_table { Table, column }
+import widgets/dialog { Dialog }
+import ../game
+import ../history { Outbreak }
+import ../season { Report, length_in_seconds }
+
+pub view Journal(on.close) {
+  live reports = game.world.reports
+  live outbreaks = game.world.history.outbreaks
+
+  <Dialog class="notes" aria-label="Field journal" on.close={on.close()}>
+    <h2>"Field journal"</h2>
+    <h3>"Seasons"</h3>
+    if @reports.is_empty() {
+      <p>"The first season isn't over yet."</p>
+    } else {
+      <Seasons reports={@reports}/>
+    }
+    <h3>"Outbreaks"</h3>
+    if @outbreaks.is_empty() { <p>"There have been none."</p> }
+    <ol>
+      for outbreak in @outbreaks { <li>{entry(outbreak)}</li> }
+    </ol>
+    <button class="primary" on.click={on.close()}>"Back to the field"</button>
+  </Dialog>
+}
+
+view Seasons(reports: List<Report>) {
+  live columns = [
+    column("number", "Season"),
+    column("title", "Year"),
+    column("green", "Stayed green", numeric: true),
+    column("swarmed", "Flew off", numeric: true),
+    column("starved", "Starved", numeric: true),
+  ]
+  live table = data_table.table(reports, report => "{report.number}", @columns, is_paged: false)
+
+  <Table table={@table} label="Seasons"/>
+}
+
+fn entry(outbreak: Outbreak) -> Text {
+  season_number = (outbreak.began / F32(length_in_seconds)).ceil().to_fixed(0)
+  opening = "In season {season_number}, {outbreak.peak} marched at its height."
+  ended = outbreak.ended else return "{opening} It's still going."
+  seconds = (ended - outbreak.began).ceil().to_int_clamped()
+  "{opening} It lasted {seconds.with_noun("second", "seconds")}."
+}

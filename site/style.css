@@ -46,7 +46,7 @@ footer.bar { bottom: 0; }
 .tools small { display: block; color: inherit; font-size: 11px; font-weight: 400; opacity: 0.8; }
 
 .figures { display: flex; align-items: center; gap: 0; text-align: center; }
-.figures div { position: relative; min-width: 78px; }
+.figures div { position: relative; min-width: 78px; padding-inline: 10px; }
 .figures dt { color: var(--faded); font-size: 11px; }
 .figures dd { margin: 0; font-size: 18px; font-weight: 600; line-height: 1.2; font-variant-numeric: tabular-nums; }
 .figures .basket { color: var(--green); border-inline-end: 1px solid #f6ead326; }
@@ -99,6 +99,31 @@ footer.bar { bottom: 0; }
   text-wrap: balance;
 }
 
-.notes { width: min(40rem, 94vw); max-width: none; }
+.notes { width: min(42rem, 94vw); max-width: none; }
 .notes h2 { font-family: var(--font-heading); font-size: 26px; font-weight: 500; }
 .toasts { --toasts-inset: 76px 16px auto auto; }
+.notes h2:focus { outline: none; }
+
+/* On a narrow screen, the advice gets a line of its own and the tools lose their captions. */
+@media (width < 1100px) {
+  .advice { flex-basis: 100%; order: 1; font-size: 13px; }
+  .tools small { display: none; }
+  .figures div { min-width: 66px; }
+}
+
+@media (width < 840px) or (height < 500px) {
+  .bar { gap: 4px; padding: 6px; }
+  .bar .panel { flex-grow: 1; justify-content: space-around; padding-block: 3px; }
+  .calendar { padding-inline: 8px; }
+  .calendar h1 { font-size: 15px; }
+  .calendar p { font-size: 10px; }
+  .tools button { height: 34px; min-height: 0; gap: 3px; padding-inline: 5px; font-size: 13px; }
+  .tools svg { width: 16px; height: 16px; }
+  .controls button { width: 26px; min-width: 0; }
+  .wind { gap: 4px; padding-inline: 2px; font-size: 11px; }
+  .figures div { min-width: 58px; }
+  .figures dt { font-size: 10px; }
+  .figures dd { font-size: 15px; }
+  .study { bottom: 94px; left: 6px; width: 230px; }
+  .zoom { right: 0; bottom: 86px; }
+}

@@ -1,13 +1,15 @@
 // The page: it finds a GPU, runs the game on each frame, and lays out the controls.
 import browser
 import gpu
-import extra/zoomable/buttons as zoom
+import widgets/dialog { ConfirmDialog }
 import widgets/toasts { ToastList }
 import widgets/tooltips { Tooltips }
-import ./camera { closest_zoom }
+import ./commands
 import ./game
 import ./hand
 import ./panels/census { Advice, Calendar, Census }
+import ./panels/controls { Controls, ZoomButtons }
+import ./panels/guide { Guide }
 import ./panels/journal { Journal }
 import ./panels/lens { StudyCard }
 import ./panels/markers { OutbreakMarkers }
@@ -37,51 +39,42 @@ task play {
     now = await Window.next_frame()
 
     // A hidden tab gets no frames, so the gap is limited.
-    game.advance(min(now - last_frame, 250.0) / 1000.0)
+    if commands.open_notes is none { game.advance(min(now - last_frame, 250.0) / 1000.0) }
     last_frame = now
     game.draw(canvas, hand.aim())
   }
 }
 
 view Page() {
-  var shows_journal = false
-
-  <main class="dark">
-    <canvas
-      role="img"
-      aria-label="A desert basin, seen from above, where green locusts forage and yellow ones march."
-      on.mount={@screen = element}
-      on.pointerdown={hand.press(event)}
-      on.pointermove={hand.move(event)}
-      on.pointerup={hand.lift(event)}
-      on.pointercancel={hand.cancel(event)}
-      on.wheel.prevent={hand.turn_wheel(event)}
-      on.contextmenu={event.prevent_default()}
-      on.pointerleave={hand.leave()}
-    ></canvas>
+  <main class="dark" on.keydown={commands.press(event)}>
+    <Field/>
     <OutbreakMarkers/>
-    <header class="bar">
-      <Calendar/>
-      <Advice/>
-      <Census/>
-      <div class="panel tools">
-        <button class="ghost" on.click={@shows_journal = true}>"Field journal"</button>
-      </div>
-    </header>
-    <div class="zoom">
-      <zoom.Buttons
-        can_zoom_in={game.camera.zoom < closest_zoom}
-        can_zoom_out={game.camera.zoom > 1}
-        on.zoom={game.zoom_by(F32(value))}
-      />
-    </div>
+    <header class="bar"><Calendar/><Controls/><Advice/><Census/></header>
+    <ZoomButtons/>
     <StudyCard/>
     <footer class="bar"><Tools/><FoodAccounts/></footer>
-    if @shows_journal { <Journal on.close={@shows_journal = false}/> }
+    if commands.open_notes == :journal { <Journal on.close={commands.close_notes()}/> }
+    if commands.open_notes == :guide { <Guide on.close={commands.close_notes()}/> }
+    <ConfirmDialog/>
     <ToastList/>
     <Tooltips/>
     if @has_gpu == false {
       <p class="no-gpu" role="alert">"This page needs a browser with WebGPU."</p>
     }
   </main>
+}
+
+view Field() {
+  <canvas
+    role="img"
+    aria-label="A desert basin, seen from above, where green locusts forage and yellow ones march."
+    on.mount={@screen = element}
+    on.pointerdown={hand.press(event)}
+    on.pointermove={hand.move(event)}
+    on.pointerup={hand.lift(event)}
+    on.pointercancel={hand.cancel(event)}
+    on.wheel.prevent={hand.turn_wheel(event)}
+    on.contextmenu={event.prevent_default()}
+    on.pointerleave={hand.leave()}
+  ></canvas>
 }

@@ -6,19 +6,21 @@ import ./world { World }
 
 with test_tabs
 
-const riverbed = vec2(0, 8)
+const riverbed = vec2(0, 0)
 const high_ground = vec2(20, -37)
 
 test "a browser with no GPU is told so" {
   expect open_tab("/").is_visible("This page needs a browser with WebGPU.")
 }
 
-test "the riverbed is dark, the high ground is pale, and the dunes are red" {
+test "the riverbed is dark and has a stream, the high ground is pale, and the dunes are red" {
   set_time_limit(3m)
   tab = open_field()
   draw_a_frame(tab)
   expect color_at(tab, riverbed).brightness() < 70
   expect color_at(tab, high_ground).brightness() > 85
+  stream = List.filled_by(30, k => color_at(tab, vec2(0, 3 + F32(k) / 3)))
+  expect stream.any(color => color.b > color.r + 40)
   dune = color_at(tab, vec2(-71, 40))
   expect dune.r > dune.g + 20
 }
@@ -37,7 +39,7 @@ test "each insect is drawn in green where it stands" {
 test "each crop comes up where it's planted, and comes out of the basket" {
   set_time_limit(3m)
   tab = open_field()
-  patches = [("Grass", riverbed), ("Clover", vec2(-40, -10)), ("Aloe", vec2(40, -20))]
+  patches = [("Grass", riverbed), ("Clover", vec2(-40, 16)), ("Aloe", vec2(40, -20))]
   draw_a_frame(tab)
   for (_, place) in patches {
     expect count_near(tab, place, 3, color => color.is_plant_green()) == 0
@@ -271,4 +273,61 @@ test "the journal starts empty, and then has the first season and its outbreak" 
     css("dialog li"),
     "In season 1, {outbreak.peak} marched at its height. It lasted",
   )
+}
+
+test "time can be stopped and hurried, and waits while the guide is open" {
+  set_time_limit(3m)
+  tab = open_field()
+  tab.press("f")
+  wait(2.4s)
+  tab.click("Pause")
+  wait(5s)
+  tab.press("p")
+  tab.click("How to play")
+  wait(5s)
+  expect tab.has_text(css("dialog"), "You have 11,000 leaves")
+  tab.click("Back to the field")
+  wait(1s)
+  expect tab.is_visible("Season 1 · The kind year · rain in 1:50")
+}
+
+test "starting over clears the field, even while an outbreak is picked out" {
+  set_time_limit(3m)
+  tab = open_field()
+  wait(400ms)
+  tab.press("3")
+  click_at(tab, riverbed)
+  wait(30s)
+  tab.hover("Outbreak 1")
+  tab.press("r")
+  tab.click("New field")
+  wait(400ms)
+  expect tab.texts(css(".food dd")) == ["11,000", "0", "0", "0"] and tab.count(css(".marker")) == 0
+}
+
+test "the field outlasts the loss of the GPU" {
+  set_time_limit(3m)
+  tab = open_field()
+  wait(400ms)
+  tab.click("Aloe")
+  click_at(tab, riverbed)
+  tab.lose_gpu(missing_for: 1s)
+  wait(3s)
+  draw_a_frame(tab)
+  expect count_near(tab, riverbed, 3, color => color.is_plant_green()) > 12
+}
+
+test "on a phone the field stands on end, and a plant comes up under the finger" {
+  set_time_limit(3m)
+  tab = open_field()
+  tab.resize(390, 800)
+  wait(400ms)
+  tab.click("Aloe")
+  tab.finger_down(css("canvas"), 120, 560)
+  tab.finger_up()
+  wait(1s)
+  draw_a_frame(tab)
+  row = List.filled_by(20, k => tab.color_at(css("canvas"), 110 + F64(k), 560))
+  expect row.count(color => color.g > color.r and color.b > color.r) > 8
+  expect tab.bounding_boxes(css(".panel")).all(box => box.x >= 0 and box.x + box.width <= 390)
 }

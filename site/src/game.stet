@@ -14,7 +14,14 @@ import ./world { World }
 
 const lens_zoom: F32 = 3.5
 
+pub table Pace | rate: F64 {
+  paused       | 0
+  steady       | 1
+  fast         | 4
+}
+
 pub var world = World(1)
+pub var pace = Pace.steady
 pub var camera = Camera()
 pub var study: Study? = none
 var recalled_outbreak: Int? = none
@@ -26,7 +33,7 @@ var is_following = false
 var between = 0.0
 
 pub fn advance(seconds: F64) {
-  @between += seconds * F64(ticks.per_second)
+  @between += seconds * @pace.rate * F64(ticks.per_second)
   while @between >= 1 {
     step()
     @between -= 1
@@ -44,6 +51,18 @@ fn step() {
   if @world.reports.get(seasons_done) is some(report) {
     toasts.show(report.headline(), duration: 10s)
   }
+}
+
+pub fn toggle_pace(chosen: Pace) {
+  @pace = if @pace == chosen { :steady } else { chosen }
+}
+
+// Someone who starts over means to play, so the whole basket is theirs.
+pub fn start_over() {
+  @world = World(Random.below(1_000_000))
+  @world.is_wind_sowing = false
+  @recalled_outbreak = none
+  end_study()
 }
 
 fn studied_place() -> Vec2? {

@@ -12,10 +12,13 @@ pub type Greenery { pub readonly plants: List<Plant> }
 
 pub fn Greenery.new() -> Greenery { Greenery { plants: List.filled(cell_count, Plant {}) } }
 
-// Where two crops share a cell, the richer one shows.
+// Where two crops share a cell, the richer one shows. A seedling is large enough to see at once,
+// since it may be planted while the world is paused.
 pub fn Greenery.sprout(edit self, cell: Cell, crop: Crop) {
   edit plant = @plants[cell]
-  if not plant.is_visible() or crop.richness > plant.crop.richness { plant = Plant { crop } }
+  if not plant.is_visible() or crop.richness > plant.crop.richness {
+    plant = Plant { crop, size: 0.35 }
+  }
 }
 
 pub fn Greenery.step(edit self, pasture: Pasture) {

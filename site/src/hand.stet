@@ -29,6 +29,7 @@ pub fn aim() -> Aim? {
 pub fn press(event: PointerEvent) {
   @pointers.press(event)
   @is_panning = event.button != 0 or @pointers.count() > 1
+  @hovered_pixel = pixel(event.x, event.y)
   @last_planted = none
 }
 

@@ -3,9 +3,12 @@
 import shading { Vec2, exp, noise, saturate, sin, smoothstep, vec2 }
 import ./field
 
+// The middle of the old riverbed.
+pub fn river_y(x: F32) -> F32 { sin(x * 0.055 + 0.5) * 17 - x * 0.12 }
+
 // How low the ground lies, from 0 to 1. The shaders draw the damp from this same formula.
 pub fn lowness(place: Vec2) -> F32 {
-  from_river = (place.y - sin(place.x * 0.055 + 0.5) * 17 + place.x * 0.12) / 13
+  from_river = (place.y - river_y(place.x)) / 13
   hollows = noise(place * 0.05 + vec2(11, 5)) * 0.55 + noise(place * 0.16 + vec2(3, 40)) * 0.13
   inland = smoothstep(1.05, 0.75, field.rim_ratio(place))
   saturate(exp(-from_river * from_river) * 0.48 + hollows) * inland

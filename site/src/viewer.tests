@@ -36,7 +36,8 @@ pub fn Color.brightness(self) -> Int { (@r + @g + @b) / 3 }
 
 pub fn Color.is_insect_green(self) -> Bool { @g > 140 and @g > @r + 30 and @r > @b + 15 }
 
-pub fn Color.is_plant_green(self) -> Bool { @g > @r + 30 and @b > @r }
+// A plant is bluer than an insect, but not as blue as the stream.
+pub fn Color.is_plant_green(self) -> Bool { @g > @r + 30 and @r < @b < @g + 12 }
 
 pub fn Color.is_swarm_yellow(self) -> Bool { @r > 170 and @g > 135 and @r > @g and @b < 70 }
 

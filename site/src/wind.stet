@@ -1,4 +1,4 @@
-// The wind sows when the player doesn't. It draws on the same basket, and has no judgment at all.
+// The wind sows when the player doesn't. It draws on the same basket, and has little judgment.
 import random { Rng }
 import shading { Vec2 }
 import ./crops { Crop }
@@ -16,6 +16,9 @@ pub fn next_seed(pasture: Pasture, season: Season, edit rng: Rng) -> (Crop, Vec2
 
   place = field.random_place(edit rng)
   crop = carried(rng.below(20))
+
+  // The opening is kept gentle, since a player may be about to take over.
+  if crop == :aloe and season.progress() < 0.08 { return none }
   if crop.grows_at(place, season.drought()) { (crop, place) } else { none }
 }
 

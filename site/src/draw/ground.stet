@@ -1,7 +1,7 @@
 // The basin's floor, with its damp and its stubble, and the dunes around it.
 import graphics { Grid, RenderPass }
 import shading {
-  Rgb, Vec2, abs, direction, fract, noise, rgb, saturate, sin, smoothstep, srgb, vec2,
+  Rgb, Vec2, abs, direction, fract, noise, rgb, saturate, sin, smoothstep, srgb, vec2, white,
 }
 import ../field
 import ../soil
@@ -11,8 +11,11 @@ import ./stage { Stage }
 
 const dry_earth = srgb(0xab8860)
 const dusty_earth = srgb(0x937050)
-const damp_earth = srgb(0x60483a)
-const wet_earth = srgb(0x2a2630)
+const damp_earth = srgb(0x6e4f38)
+const wet_earth = srgb(0x322830)
+const wet_stain = rgb(0.52, 0.35, 0.3)
+const water = srgb(0x2f6c86)
+const glint = srgb(0xa8dce0)
 const straw = srgb(0xd2b880)
 const moss = srgb(0x77704e)
 const stone = srgb(0x9a8578)
@@ -38,11 +41,30 @@ fn basin_floor(place: Vec2, scar: Scar, stage: Stage) -> Rgb {
   dampness = smoothstep(-0.008, 0.008, moisture)
   tufts = stubble(place, stage.blur) * 0.55
   topsoil = dry.mix(damp, dampness).mix(straw.mix(moss, dampness), tufts)
-  clay = scar.color_at(place, stage.blur) * (1 - dampness * (0.55 + tone * 0.3))
+  clay = scar.color_at(place, stage.blur) * white.mix(wet_stain * (1 - tone * 0.7), dampness)
 
   // A line of salt marks the edge of the damp, which is as far as grass will take.
   salt = smoothstep(0.012, 0, abs(moisture + 0.014)) * 0.22
-  topsoil.mix(clay, scar.bareness()).mix(straw, salt)
+  with_stream(topsoil.mix(clay, scar.bareness()).mix(straw, salt), place, moisture, stage)
+}
+
+// Three shallow threads of water braid along the riverbed, and thin away as it dries.
+fn with_stream(under: Rgb, place: Vec2, moisture: F32, stage: Stage) -> Rgb {
+  across = place.y - soil.river_y(place.x)
+  if abs(across) > 6 { return under }
+
+  var shore: F32 = 9
+  for thread in 0..3 {
+    along = vec2(place.x * 0.11, F32(thread) * 7)
+    width = smoothstep(0.1, 0.6, moisture) * (0.65 + noise(along * 3) * 0.9) - 0.5
+    shore = min(shore, abs(across - (noise(along) - 0.5) * 8) - width)
+  }
+
+  ripples = noise(vec2(place.x * 0.6 - stage.seconds * 1.3, across * 2.6))
+  surface =
+    water.mix(glint, smoothstep(0.7, 0.95, ripples) * 0.4 + smoothstep(-0.15, 0, shore) * 0.12)
+  bank = under * (1 - smoothstep(0.5, 0, shore) * 0.35)
+  bank.mix(surface, coverage(shore, stage.blur) * 0.8)
 }
 
 // Last year's dead tufts, which aren't food.

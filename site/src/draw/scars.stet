@@ -14,8 +14,8 @@ import ./stage { Stage }
 
 const raw_clay = srgb(0xc4643c)
 const deep_raw_clay = srgb(0x9c3a34)
-const old_clay = srgb(0xcfae8a)
-const deep_old_clay = srgb(0x7c5560)
+const old_clay = srgb(0xd8b088)
+const deep_old_clay = srgb(0x8a5048)
 const gold = srgb(0xffd21c)
 
 // `depth` is in layers, and `rawness` runs from 1 for fresh tracks down to 0.
@@ -41,7 +41,10 @@ pub fn survey(wear: Wear, tracks: [Track], seconds: F32) -> Grid<Scar> {
 // Noise roughens the outline, which would otherwise show the grid.
 pub fn scar_at(scars: Grid<Scar>, place: Vec2) -> Scar {
   wobble = (vec2(noise(place * 0.7), noise(place * 0.7 + 31)) - 0.5) * 1.3
-  scars.sample((place + wobble) / field.size + 0.5, (a, b, t) => a + (b - a) * t)
+  scar = scars.sample((place + wobble) / field.size + 0.5, (a, b, t) => a + (b - a) * t)
+
+  // The grid's outermost cells would otherwise stretch across the dunes.
+  scar * smoothstep(1.01, 0.97, field.rim_ratio(place))
 }
 
 // This is 1 where the topsoil and its stubble are gone.

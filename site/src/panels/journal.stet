@@ -28,11 +28,11 @@ pub view Journal(on.close) {
 
 view Seasons(reports: List<Report>) {
   live columns = [
-    column("number", "Season"),
-    column("title", "Year"),
-    column("green", "Stayed green", numeric: true),
-    column("swarmed", "Flew off", numeric: true),
-    column("starved", "Starved", numeric: true),
+    column("number", "Season", width: 90),
+    column("title", "Year", width: 170),
+    column("green", "Stayed green", width: 130, numeric: true),
+    column("swarmed", "Flew off", width: 100, numeric: true),
+    column("starved", "Starved", width: 95, numeric: true),
   ]
   live table = data_table.table(reports, report => "{report.number}", @columns, is_paged: false)
 

@@ -41,7 +41,7 @@ pub fn Insect.figure(self) -> Figure {
   }
 }
 
-// Lives for one tick. This is the only function that can change an Insect.
+// Lives for one tick. No other file has any other way to change an Insect.
 pub fn Insect.step(edit self, senses: Senses, edit pasture: Pasture, edit rng: Rng) {
   // Neither hunger, food, luck nor the temperament of its neighbors has any say in its temper.
   claim @temper == (old @temper).after(senses.is_touched)

@@ -27,6 +27,13 @@ pub fn Population.hatch_until(edit self, count: Int, edit rng: Rng) {
 
 // Everyone senses first and then moves, so both sides of a touch feel it.
 pub fn Population.step(edit self, edit pasture: Pasture, edit rng: Rng) {
+  claim @insects.size == old @insects.size
+  claim every k in 0..@insects.size {
+    any is_touched: Bool {
+      @insects[k].temper == (old @insects)[k].temper.after(is_touched)
+    }
+  }
+
   senses = neighbors.sense_all(@figures())
   step_each(edit @insects, senses, edit pasture, edit rng)
 }

@@ -32,7 +32,9 @@ pub fn World.new(seed: Int) -> World {
 }
 
 // The world's age, at a moment that's `between` this tick and the next.
-pub fn World.seconds(self, between: F32 = 0) -> F32 { (F32(@tick) + between) * ticks.seconds }
+pub fn World.seconds(self, between: F32 = 0) -> F32 {
+  (F32(@tick) + between) / F32(ticks.per_second)
+}
 
 pub fn World.plant(edit self, crop: Crop, center: Vec2) {
   for cell in crop.plant(edit @pasture, center, @season.drought()) { @greenery.sprout(cell, crop) }

@@ -41,15 +41,21 @@ pub fn Temper.was_just_bumped(self) -> Bool { @numb_ticks == ticks_between_bumps
 // The temper one tick later.
 pub fn Temper.after(self, is_touched: Bool) -> Temper {
   claim result.calms_at == @calms_at and result.joins_at == @joins_at
-  claim if not is_touched { result.level == max(@level - 1, 0) }
+  claim if is_touched and @numb_ticks == 0 {
+    result.level == min(@level + bump_weight, max_level)
+  } else {
+    result.level == max(@level - 1, 0)
+  }
+
   claim if @is_gregarious() {
     result.is_gregarious() == (result.level > @calms_at)
   } else {
     result.is_gregarious() == (result.level >= @joins_at)
   }
 
-  // An insect that nobody touches never joins the swarm.
+  // An insect that nobody touches never joins the swarm, and a bump never calms one.
   claim if not is_touched and not @is_gregarious() { not result.is_gregarious() }
+  claim if result.was_just_bumped() and @is_gregarious() { result.is_gregarious() }
 
   is_bumped = is_touched and @numb_ticks == 0
   level = if is_bumped { min(@level + bump_weight, max_level) } else { max(@level - 1, 0) }

@@ -22,20 +22,22 @@ const gold = srgb(0xffd21c)
 pub data Scar { depth: F32, rawness: F32, heading_x: F32, heading_y: F32 }
 pub Scar is vector
 
+// The logarithms are left to the GPU, since on the CPU they took a fifth of each frame's work.
 pub fn survey(wear: Wear, tracks: [Track], seconds: F32) -> Grid<Scar> {
-  scars = List.filled_by(cell_count, cell => {
-    track = tracks[cell]
-    Scar {
-      depth: ln(1 + F32(wear.footfalls[cell]) / 22) / ln(3),
+  footfalls = gpu.Buffer.of(wear.footfalls.map(count => F32(count)))
+  latest_tracks = gpu.Buffer.of(tracks)
+  var scars = Grid.filled(columns, rows, Scar { depth: 0, rawness: 0, heading_x: 0, heading_y: 0 })
+  scars.cells.each((cell, edit scar) => {
+    track = latest_tracks.items()[cell]
+    scar = Scar {
+      depth: ln(1 + footfalls.items()[cell] / 22) / ln(3),
       rawness: exp((track.seconds - seconds) / 14),
       heading_x: track.heading.x,
       heading_y: track.heading.y,
     }
   })
 
-  var grid = Grid.filled(columns, rows, scars[0])
-  grid.cells = gpu.Buffer.of(scars)
-  grid
+  scars
 }
 
 // Noise roughens the outline, which would otherwise show the grid.

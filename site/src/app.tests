@@ -1,5 +1,7 @@
 import shading { Vec2, direction, vec2 }
 import test_tabs { BrowserTab, css, open_tab, wait }
+import ./body { Body }
+import ./field
 import ./traces { Happening, Trace }
 import ./viewer { Twin, click_at, color_at, count_near, draw_a_frame, open_field, point_at }
 import ./world { World }
@@ -330,4 +332,33 @@ test "on a phone the field stands on end, and a plant comes up under the finger"
   row = List.filled_by(20, k => tab.color_at(css("canvas"), 110 + F64(k), 560))
   expect row.count(color => color.g > color.r and color.b > color.r) > 8
   expect tab.bounding_boxes(css(".panel")).all(box => box.x >= 0 and box.x + box.width <= 390)
+}
+
+test "a jostled insect's hind legs turn orange, and a plant is gone once it's eaten" {
+  set_time_limit(3m)
+  tab = open_field()
+  tab.click("Wind sows")
+  var twin = Twin(true)
+  twin.show_when(tab, world => world.seconds() > 2)
+  sown = copy twin.world.pasture.leaves
+  twin.show_when(tab, world => near_to_joining(world).size >= 10)
+
+  thighs = near_to_joining(twin.world).map(body => body.at + vec2(-0.3, 0.38).rotate(body.facing))
+  colors = thighs.map(place => color_at(tab, place))
+  expect colors.count(color => color.r > 150 and color.r > color.g + 25) >= 5
+
+  var eaten_bare = List<Vec2>()
+  for cell, leaves in twin.world.pasture.leaves {
+    if leaves == 0 and sown[cell] > 0 { eaten_bare.push(field.center_of(cell)) }
+  }
+
+  // A neighbor's leaves may still hang over a few of them.
+  expect eaten_bare[..50].count(place => color_at(tab, place).is_plant_green()) < 8
+}
+
+fn near_to_joining(world: World) -> List<Body> {
+  world.population.insects
+    .filter(insect => not insect.is_gregarious() and not insect.body.is_hopping())
+    .filter(insect => insect.temper.level > 750)
+    .map(insect => insect.body)
 }

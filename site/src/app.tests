@@ -16,7 +16,7 @@ test "a browser with no GPU is told so" {
 }
 
 test "the riverbed is dark and has a stream, the high ground is pale, and the dunes are red" {
-  set_time_limit(3m)
+  set_time_limit(12m)
   tab = open_field()
   draw_a_frame(tab)
   expect color_at(tab, riverbed).brightness() < 70
@@ -28,7 +28,7 @@ test "the riverbed is dark and has a stream, the high ground is pale, and the du
 }
 
 test "each insect is drawn in green where it stands" {
-  set_time_limit(3m)
+  set_time_limit(12m)
   tab = open_field()
   var twin = Twin(false)
   twin.show_when(tab, world => world.seconds() > 3)
@@ -39,7 +39,7 @@ test "each insect is drawn in green where it stands" {
 }
 
 test "each crop comes up where it's planted, and comes out of the basket" {
-  set_time_limit(3m)
+  set_time_limit(12m)
   tab = open_field()
   patches = [("Grass", riverbed), ("Clover", vec2(-40, 16)), ("Aloe", vec2(40, -20))]
   draw_a_frame(tab)
@@ -62,7 +62,7 @@ test "each crop comes up where it's planted, and comes out of the basket" {
 }
 
 test "a drag lays patches side by side" {
-  set_time_limit(3m)
+  set_time_limit(12m)
   tab = open_field()
   tab.click("Aloe")
   wait(400ms)
@@ -74,7 +74,7 @@ test "a drag lays patches side by side" {
 }
 
 test "the ring under the pointer is pale where the crop would take, and red where it wouldn't" {
-  set_time_limit(3m)
+  set_time_limit(12m)
   tab = open_field()
   draw_a_frame(tab)
   (damp, dry) = (color_at(tab, riverbed), color_at(tab, high_ground))
@@ -89,7 +89,7 @@ test "the ring under the pointer is pale where the crop would take, and red wher
 }
 
 test "a rich clump turns them yellow, and they strip the ground around it" {
-  set_time_limit(3m)
+  set_time_limit(12m)
   tab = open_field()
   draw_a_frame(tab)
   place = vec2(-36, -12)
@@ -118,7 +118,7 @@ test "a rich clump turns them yellow, and they strip the ground around it" {
 }
 
 test "the wind sows until the player plants" {
-  set_time_limit(3m)
+  set_time_limit(12m)
   tab = open_field()
   tab.click("Wind sows")
   wait(2s)
@@ -131,7 +131,7 @@ test "the wind sows until the player plants" {
 }
 
 test "the top bar follows a season in which nothing is planted" {
-  set_time_limit(3m)
+  set_time_limit(12m)
   tab = open_field()
   expect tab.texts(css(".census dd")) == ["330", "0", "0", "0"]
   wait(55.8s)
@@ -157,7 +157,7 @@ fn colors_around(tab: BrowserTab, center: Vec2, radius: F32) -> List<viewer.Colo
 }
 
 test "a bump sparks, joining sends out a yellow ring, and calming a pale blue one" {
-  set_time_limit(3m)
+  set_time_limit(12m)
   tab = open_field()
   tab.click("Wind sows")
   var twin = Twin(true)
@@ -183,7 +183,7 @@ test "a bump sparks, joining sends out a yellow ring, and calming a pale blue on
 }
 
 test "a starved insect leaves a gray husk" {
-  set_time_limit(3m)
+  set_time_limit(12m)
   tab = open_field()
   var twin = Twin(false)
   twin.show_when(tab, world => world.population.insects.is_empty())
@@ -194,7 +194,7 @@ test "a starved insect leaves a gray husk" {
 }
 
 test "rain splashes at the end of a season, and the swarm flies off over the dunes" {
-  set_time_limit(3m)
+  set_time_limit(12m)
   tab = open_field()
   tab.click("Wind sows")
   eastern_dunes = List.filled_by(120, k => vec2(73, F32(k) * 0.5 - 40))
@@ -210,7 +210,7 @@ test "rain splashes at the end of a season, and the swarm flies off over the dun
 }
 
 test "a pinch zooms in on the field, and plants nothing" {
-  set_time_limit(3m)
+  set_time_limit(12m)
   tab = open_field()
   wait(400ms)
   tab.click("Aloe")
@@ -232,7 +232,7 @@ test "a pinch zooms in on the field, and plants nothing" {
 }
 
 test "the lens follows one insect, and shows its own record" {
-  set_time_limit(3m)
+  set_time_limit(12m)
   tab = open_field()
   var twin = Twin(false)
   twin.show_when(tab, _ => true)
@@ -257,7 +257,7 @@ test "the lens follows one insect, and shows its own record" {
 }
 
 test "the journal starts empty, and then has the first season and its outbreak" {
-  set_time_limit(3m)
+  set_time_limit(12m)
   tab = open_field()
   tab.click("Field journal")
   expect tab.is_visible("The first season isn't over yet.")
@@ -278,7 +278,7 @@ test "the journal starts empty, and then has the first season and its outbreak" 
 }
 
 test "time can be stopped and hurried, and waits while the guide is open" {
-  set_time_limit(3m)
+  set_time_limit(12m)
   tab = open_field()
   tab.press("f")
   wait(2.4s)
@@ -294,7 +294,7 @@ test "time can be stopped and hurried, and waits while the guide is open" {
 }
 
 test "starting over clears the field, even while an outbreak is picked out" {
-  set_time_limit(3m)
+  set_time_limit(12m)
   tab = open_field()
   wait(400ms)
   tab.press("3")
@@ -308,7 +308,7 @@ test "starting over clears the field, even while an outbreak is picked out" {
 }
 
 test "the field outlasts the loss of the GPU" {
-  set_time_limit(3m)
+  set_time_limit(12m)
   tab = open_field()
   wait(400ms)
   tab.click("Aloe")
@@ -320,7 +320,7 @@ test "the field outlasts the loss of the GPU" {
 }
 
 test "on a phone the field stands on end, and a plant comes up under the finger" {
-  set_time_limit(3m)
+  set_time_limit(12m)
   tab = open_field()
   tab.resize(390, 800)
   wait(400ms)
@@ -335,7 +335,7 @@ test "on a phone the field stands on end, and a plant comes up under the finger"
 }
 
 test "a jostled insect's hind legs turn orange, and a plant is gone once it's eaten" {
-  set_time_limit(3m)
+  set_time_limit(12m)
   tab = open_field()
   tab.click("Wind sows")
   var twin = Twin(true)

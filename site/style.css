@@ -108,6 +108,7 @@ footer.bar { bottom: 0; }
 @media (width < 1100px) {
   .advice { flex-basis: 100%; order: 1; font-size: 13px; }
   .tools small { display: none; }
+  .toasts { --toasts-inset: 104px 8px auto auto; }
   .figures div { min-width: 66px; }
 }
 

@@ -5,6 +5,7 @@ import ./crops { Crop }
 import ./greenery { Greenery }
 import ./history { History }
 import ./population { Population }
+import ./rules/grid { cell_count }
 import ./rules/pasture { Pasture }
 import ./season { Report, Season }
 import ./ticks
@@ -41,6 +42,11 @@ pub fn World.plant(edit self, crop: Crop, center: Vec2) {
 }
 
 pub fn World.step(edit self) {
+  // Not even a new season wipes the ground clean.
+  claim every cell in 0..cell_count {
+    @history.wear.footfalls[cell] >= old @history.wear.footfalls[cell]
+  }
+
   @tick += 1
   @season.step()
   if @is_wind_sowing and wind.next_seed(@pasture, @season, edit @rng) is some((crop, place)) {

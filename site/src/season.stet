@@ -15,7 +15,7 @@ pub table Climate | title: Str         | insects: Int | first_drought: F32 | las
 }
 
 // Seasons are numbered from 1.
-pub type Season { pub readonly number: Int = 1, tick: Int = 0 }
+pub type Season { pub readonly number: Int = 1, pub readonly tick: Int = 0 }
 
 pub fn Season.new() -> Season { Season {} }
 

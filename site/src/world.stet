@@ -5,7 +5,7 @@ import ./crops { Crop }
 import ./greenery { Greenery }
 import ./history { History }
 import ./population { Population }
-import ./rules/grid { cell_count }
+import ./rules/grid { Cell, cell_count }
 import ./rules/pasture { Pasture }
 import ./season { Report, Season }
 import ./ticks
@@ -25,8 +25,35 @@ pub type World {
   tick: Int = 0,
   rng: Rng,
 }
+  // No more is ever planted than one basket for each season.
+  claim @pasture.planted + @pasture.in_basket <= 11_000 * @season.number
+
+  // The accounts are never started afresh, and a leaf that was standing is either there or eaten.
+  claim every pub method {
+    @pasture.planted >= old @pasture.planted and @pasture.eaten >= old @pasture.eaten
+  }
+
+  // Until the rain, the basket loses just what's planted.
+  claim every pub method {
+    if @season.number == old @season.number {
+      @pasture.planted + @pasture.in_basket == old @pasture.planted + old @pasture.in_basket
+    }
+  }
+
+  // Only time brings the rain, or takes a leaf from the ground.
+  claim every pub method except [step] {
+    @season == old @season
+      and @pasture.eaten == old @pasture.eaten
+      and every cell: Cell { @pasture.leaves[cell] >= old @pasture.leaves[cell] }
+  }
+
+// The rain comes in the last tick of a season's two minutes.
+spec fn World.is_rain_due(self) -> Bool { @season.tick + 1 >= 120 * 30 }
 
 pub fn World.new(seed: Int) -> World {
+  claim result.pasture.in_basket == 11_000 and result.pasture.planted == result.pasture.eaten == 0
+  claim result.season.number == 1 and result.season.tick == 0
+
   var world = World { rng: random.new(seed) }
   world.population.hatch_until(world.season.climate().insects, edit world.rng)
   world
@@ -46,6 +73,16 @@ pub fn World.step(edit self) {
   claim every cell in 0..cell_count {
     @history.wear.footfalls[cell] >= old @history.wear.footfalls[cell]
   }
+
+  claim if (old self).is_rain_due() {
+    @season.number == old @season.number + 1 and @season.tick == 0 and @pasture.in_basket == 11_000
+  } else {
+    @season.number == old @season.number and @season.tick == old @season.tick + 1
+  }
+
+  // Food can't be written off as eaten: that takes a mouth for each leaf.
+  claim @pasture.eaten - old @pasture.eaten <= old @population.insects.size
+  claim if not old @is_wind_sowing { @pasture.planted == old @pasture.planted }
 
   @tick += 1
   @season.step()

@@ -30,6 +30,26 @@ fn World.provoked() -> World {
   world
 }
 
+// Winds on the calendar alone, so that the next step brings the rain.
+fn World.on_the_eve_of_rain(take self) -> World {
+  var eve = copy @season
+  while eve.tick < 3599 { eve.step() }
+  World { ..self, season: eve }
+}
+
+test "the rain fills the basket, and leaves the standing food and the accounts alone" {
+  var world = World.provoked()
+  world.plant(:aloe, vec2(40, 20))
+  world = World { ..world.on_the_eve_of_rain(), population: Population() }
+  before = copy world.pasture
+  expect before.eaten > 0 and before.standing() >= 480
+
+  world.step()
+  expect (world.season.number, world.pasture.in_basket) == (2, 11_000)
+  expect (world.pasture.planted, world.pasture.eaten) == (960, before.eaten)
+  expect world.pasture.leaves == before.leaves
+}
+
 test "careful planting wins the first season" {
   set_time_limit(2m)
   var world = World.without_wind()

@@ -2,7 +2,7 @@
 import shading { Vec2, vec2 }
 import ./field
 import ./neighbors { Figure }
-import ./rules/grid { cell_count }
+import ./rules/grid { Cell, cell_count }
 import ./rules/wear { Wear }
 
 // An outbreak begins when this many are marching, and lasts until only a few are left.
@@ -30,14 +30,53 @@ pub fn History.has_outbreak(self) -> Bool {
   @outbreaks.last() is some(latest) and latest.ended is none
 }
 
+// No ground has healed, every outbreak still has its place and its footprint, and those that were
+// over are just as they were.
+pub spec fn History.keeps_all_of(self, earlier: History) -> Bool {
+  @wear.is_as_deep_as(earlier.wear)
+    and @outbreaks.size >= earlier.outbreaks.size
+    and every k, was in earlier.outbreaks {
+      if was.ended is none {
+        identical(@outbreaks[k], Outbreak {
+          ..was,
+          peak: @outbreaks[k].peak,
+          ended: @outbreaks[k].ended,
+        }) and @footprints[k].is_as_deep_as(earlier.footprints[k])
+      } else {
+        identical(@outbreaks[k], was) and @footprints[k] == earlier.footprints[k]
+      }
+    }
+}
+
+pub spec fn marchers_in(cell: Cell, figures: [Figure]) -> Int {
+  count_in(cell, figures.filter(figure => figure.is_gregarious))
+}
+
+spec fn count_in(cell: Cell, figures: [Figure]) -> Int {
+  figures.count(figure => field.cell_at(figure.at) == cell)
+}
+
 // Records one tick.
 pub fn History.record(edit self, figures: [Figure], seconds: F32) {
-  claim every cell in 0..cell_count { @wear.footfalls[cell] >= old @wear.footfalls[cell] }
-  claim @outbreaks.size >= old @outbreaks.size
+  claim @keeps_all_of(old self)
+  claim every cell: Cell {
+    @wear.footfalls[cell] == old @wear.footfalls[cell] + marchers_in(cell, figures)
+  }
+
+  spec marching = figures.count(figure => figure.is_gregarious)
+  spec has_begun = marching >= 10 and not (old self).has_outbreak()
+  claim @has_outbreak() == if (old self).has_outbreak() { marching > 3 } else { marching >= 10 }
+  claim @outbreaks.size == old @outbreaks.size + if has_begun { 1 } else { 0 }
 
   marchers = figures.filter(figure => figure.is_gregarious)
   @follow_outbreak(marchers, seconds)
-  for marcher in marchers { @tread(marcher, seconds) }
+  for done, marcher in marchers {
+    invariant every cell: Cell {
+      @wear.footfalls[cell] == old @wear.footfalls[cell] + count_in(cell, marchers[..done])
+    }
+
+    @tread(marcher, seconds)
+  }
 }
 
 fn History.tread(edit self, marcher: Figure, seconds: F32) {

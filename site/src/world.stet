@@ -5,7 +5,7 @@ import ./crops { Crop }
 import ./greenery { Greenery }
 import ./history { History }
 import ./population { Population }
-import ./rules/grid { Cell, cell_count }
+import ./rules/grid { Cell }
 import ./rules/pasture { Pasture }
 import ./season { Report, Season }
 import ./ticks
@@ -47,6 +47,10 @@ pub type World {
       and every cell: Cell { @pasture.leaves[cell] >= old @pasture.leaves[cell] }
   }
 
+  // Not even a new season wipes the ground clean, or an outbreak from the journal.
+  claim every pub method { @history.keeps_all_of(old @history) }
+  claim every pub method except [step] { identical(@history, old @history) }
+
 // The rain comes in the last tick of a season's two minutes.
 spec fn World.is_rain_due(self) -> Bool { @season.tick + 1 >= 120 * 30 }
 
@@ -69,9 +73,12 @@ pub fn World.plant(edit self, crop: Crop, center: Vec2) {
 }
 
 pub fn World.step(edit self) {
-  // Not even a new season wipes the ground clean.
-  claim every cell in 0..cell_count {
-    @history.wear.footfalls[cell] >= old @history.wear.footfalls[cell]
+  // A cell is worn only by a marcher that stands in it. At the rain, those have since flown off.
+  claim if not (old self).is_rain_due() {
+    every cell: Cell {
+      @history.wear.footfalls[cell] - old @history.wear.footfalls[cell]
+        == history.marchers_in(cell, @population.figures())
+    }
   }
 
   claim if (old self).is_rain_due() {

@@ -6,6 +6,10 @@ pub type Wear { pub readonly footfalls: List<Int> } where footfalls.size == cell
 
 pub fn Wear.new() -> Wear { Wear { footfalls: List.filled(cell_count, 0) } }
 
+pub spec fn Wear.is_as_deep_as(self, earlier: Wear) -> Bool {
+  every cell: Cell { @footfalls[cell] >= earlier.footfalls[cell] }
+}
+
 pub fn Wear.tread(edit self, cell: Cell) {
   claim @footfalls[cell] == old @footfalls[cell] + 1
   claim every other: Cell { other == cell or @footfalls[other] == old @footfalls[other] }

@@ -2,6 +2,8 @@
 import shading { Vec2, sqrt }
 import ./field
 
+part proofs/neighbors
+
 // Antennae and legs meet when two insects are nearer than this.
 pub const reach: F32 = 1.5
 pub const sight: F32 = 6
@@ -24,16 +26,39 @@ pub data Senses {
   band_facing: Vec2 = Vec2.zero(),
 }
 
+// What a contact is. Neither temperament nor facing comes into it.
+spec fn are_touching(own: Figure, other: Figure) -> Bool {
+  not own.is_airborne and not other.is_airborne and sqrt((other.at - own.at).length_squared()) < 1.5
+}
+
+pub spec fn is_touched(index: Int, figures: [Figure]) -> Bool {
+  require 0 <= index < figures.size
+
+  any other in 0..figures.size {
+    other != index and are_touching(figures[index], figures[other])
+  }
+}
+
 pub fn sense_all(figures: [Figure]) -> List<Senses> {
   claim result.size == figures.size
+  claim every index in 0..figures.size { result[index].is_touched == is_touched(index, figures) }
+
+  squares = sort_into_squares(figures)
+  List.filled_by(figures.size, index => sense_one(index, figures, squares))
+}
+
+fn sort_into_squares(figures: [Figure]) -> List<List<Size>> {
+  claim lists_all(result, figures)
 
   var squares = List.filled(columns * rows, List<Size>())
   for index, figure in figures {
+    invariant lists_all(squares, figures[..index])
+
     (column, row) = square_at(figure.at)
     squares[row * columns + column].push(index)
   }
 
-  List.filled_by(figures.size, index => sense_one(index, figures, squares))
+  squares
 }
 
 fn square_at(place: Vec2) -> (Int, Int) {
@@ -42,20 +67,47 @@ fn square_at(place: Vec2) -> (Int, Int) {
 }
 
 fn sense_one(index: Size, figures: [Figure], squares: [List<Size>]) -> Senses {
+  proved require index < figures.size and lists_all(squares, figures)
+  claim result.is_touched == is_touched(index, figures)
+
+  prove every other in figures {
+    if are_touching(figures[index], other) {
+      are_adjacent(square_at(figures[index].at), square_at(other.at))
+    }
+  } by {
+    touching_is_adjacent(figures[index], other)
+  }
+
   var senses = Senses {}
   (own_column, own_row) = square_at(figures[index].at)
   for row in max(own_row - 1, 0)..min(own_row + 2, rows) {
+    invariant senses.has_searched_to(0, row, index, figures)
+
     for column in max(own_column - 1, 0)..min(own_column + 2, columns) {
-      for other in squares[row * columns + column] {
-        if other != index { senses.notice(figures[index], figures[other]) }
-      }
+      invariant senses.has_searched_to(column, row, index, figures)
+
+      senses.notice_square(index, figures, squares[row * columns + column])
     }
   }
 
   senses
 }
 
+fn Senses.notice_square(edit self, index: Size, figures: [Figure], square: [Size]) {
+  proved require index < figures.size
+  claim @is_touched
+    == (old @is_touched or any other in square {
+      other != index and other < figures.size and are_touching(figures[index], figures[other])
+    })
+
+  for other in square {
+    if other != index { @notice(figures[index], figures[other]) }
+  }
+}
+
 fn Senses.notice(edit self, own: Figure, other: Figure) {
+  claim @is_touched == (old @is_touched or are_touching(own, other))
+
   offset = other.at - own.at
   if offset.length_squared() >= sight * sight { return }
 

@@ -19,7 +19,7 @@ pub type Insect {
 }
 
 pub fn Insect.new(id: Int, at: Vec2, edit rng: Rng) -> Insect {
-  claim result.temper.level == 0 and not result.temper.is_gregarious()
+  claim result.id == id and result.temper.level == 0 and not result.temper.is_gregarious()
 
   (turn, luck) = rng.float32_pair()
   Insect {
@@ -33,6 +33,10 @@ pub fn Insect.new(id: Int, at: Vec2, edit rng: Rng) -> Insect {
 pub fn Insect.is_gregarious(self) -> Bool { @temper.is_gregarious() }
 
 pub fn Insect.figure(self) -> Figure {
+  // The claims about touch and wear are in terms of figures, so a figure has to be truthful.
+  claim identical(result.at, @body.at) and result.is_airborne == (@body.hop_ticks > 0)
+  claim result.is_gregarious == (@temper.temperament == :gregarious)
+
   Figure {
     at: @body.at,
     facing: @body.facing,
@@ -45,6 +49,7 @@ pub fn Insect.figure(self) -> Figure {
 pub fn Insect.step(edit self, senses: Senses, edit pasture: Pasture, edit rng: Rng) {
   // Neither hunger, food, luck nor the temperament of its neighbors has any say in its temper.
   claim @temper == (old @temper).after(senses.is_touched)
+  claim @id == old @id
 
   @temper = @temper.after(senses.is_touched)
   @seconds_old += ticks.seconds

@@ -5,8 +5,14 @@ import ./field
 import ./insect { Insect }
 import ./neighbors { Figure, Senses }
 import ./rules/pasture { Pasture }
+import ./rules/temper { Temper }
 
-pub type Population { pub readonly insects: List<Insect> = [], hatched: Int = 0 }
+pub type Population { pub readonly insects: List<Insect> = [], pub readonly hatched: Int = 0 }
+  // No id is used twice, so an id picks out one insect for its whole life.
+  claim every insect in @insects { insect.id <= @hatched }
+  claim every later in 0..@insects.size {
+    every earlier in 0..later { @insects[earlier].id < @insects[later].id }
+  }
 
 pub fn Population.new() -> Population { Population {} }
 
@@ -25,14 +31,24 @@ pub fn Population.hatch_until(edit self, count: Int, edit rng: Rng) {
   while @insects.size < count { @hatch(field.random_place(edit rng), edit rng) }
 }
 
+// The temper that an insect is owed in the next tick, by its own record and who is touching it now.
+pub spec fn Population.next_temper(self, index: Int) -> Temper {
+  require 0 <= index < @insects.size
+
+  @insects[index].temper.after(neighbors.is_touched(index, @insects.map(insect => insect.figure())))
+}
+
+// Whether `later` is that same insect, with the temper that it's owed.
+pub spec fn Population.becomes(self, index: Int, later: Insect) -> Bool {
+  require 0 <= index < @insects.size
+
+  later.id == @insects[index].id and later.temper == @next_temper(index)
+}
+
 // Everyone senses first and then moves, so both sides of a touch feel it.
 pub fn Population.step(edit self, edit pasture: Pasture, edit rng: Rng) {
   claim @insects.size == old @insects.size
-  claim every k in 0..@insects.size {
-    any is_touched: Bool {
-      @insects[k].temper == (old @insects)[k].temper.after(is_touched)
-    }
-  }
+  claim every k, insect in @insects { (old self).becomes(k, insect) }
 
   senses = neighbors.sense_all(@figures())
   step_each(edit @insects, senses, edit pasture, edit rng)
@@ -42,6 +58,7 @@ fn step_each(edit insects: [Insect], senses: [Senses], edit pasture: Pasture, ed
   require senses.size == insects.size
   claim every k in 0..insects.size {
     insects[k].temper == (old insects)[k].temper.after(senses[k].is_touched)
+      and insects[k].id == (old insects)[k].id
   }
 
   for index in 0..insects.size { insects[index].step(senses[index], edit pasture, edit rng) }

@@ -54,3 +54,10 @@ test "a hungry insect passes over a thin patch for a rich one that's farther awa
   expect thin.all(cell => trial.pasture.leaves[cell] == 2)
   expect rich.any(cell => trial.pasture.leaves[cell] < 60)
 }
+
+test "a tick adds a bump to each of two who touch, and none to a bystander" {
+  var trial = Trial(0)
+  for x in [0, 30, 14] { trial.population.hatch(vec2(F32(x) / 10, 0), edit trial.rng) }
+  trial.population.step(edit trial.pasture, edit trial.rng)
+  expect trial.population.insects.map(insect => insect.temper.level) == [150, 0, 150]
+}

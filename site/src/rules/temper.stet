@@ -47,6 +47,7 @@ pub fn Temper.after(self, is_touched: Bool) -> Temper {
     result.level == max(@level - 1, 0)
   }
 
+  claim result.was_just_bumped() == (is_touched and @numb_ticks == 0)
   claim if @is_gregarious() {
     result.is_gregarious() == (result.level > @calms_at)
   } else {

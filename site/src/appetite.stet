@@ -17,12 +17,19 @@ pub data Appetite { fullness: F32, is_hungry: Bool = false, goal: Cell? = none, 
 
 pub fn Appetite.is_starved(self) -> Bool { @fullness <= 0 }
 
+// This little wouldn't last any insect a sixth of a second.
+pub spec fn Appetite.is_all_but_empty(self) -> Bool { @fullness < 0.001 }
+
 pub fn Appetite.is_famished(self) -> Bool { @fullness < 0.25 }
 
 pub fn Appetite.is_chewing(self) -> Bool { @chew_ticks > 0 }
 
 // A full belly empties faster than a lean one, so a feast is used up sooner than a ration.
 pub fn Appetite.digest(edit self, effort: F32) {
+  proved require -1 <= @fullness <= 1 and 1 <= effort <= 2
+  claim -1 <= @fullness <= 1 and if @is_hungry { @fullness <= full_above }
+  claim if @is_starved() { (old self).is_all_but_empty() }
+
   @fullness -= (0.007 + 0.02 * @fullness) * effort * ticks.seconds
   if @fullness < hungry_below { @is_hungry = true }
   if @fullness > full_above { (@is_hungry, @goal) = (false, none) }

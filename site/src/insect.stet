@@ -17,6 +17,7 @@ pub type Insect {
   pub readonly body: Body,
   pub readonly seconds_old: F32 = 0,
 }
+  claim -1 <= @appetite.fullness <= 1
 
 pub fn Insect.new(id: Int, at: Vec2, edit rng: Rng) -> Insect {
   claim result.id == id and result.temper.level == 0 and not result.temper.is_gregarious()
@@ -50,6 +51,8 @@ pub fn Insect.step(edit self, senses: Senses, edit pasture: Pasture, edit rng: R
   // Neither hunger, food, luck nor the temperament of its neighbors has any say in its temper.
   claim @temper == (old @temper).after(senses.is_touched)
   claim @id == old @id
+  claim if @appetite.is_starved() { (old @appetite).is_all_but_empty() }
+  claim pasture.is_grazed_from(old pasture, 1)
 
   @temper = @temper.after(senses.is_touched)
   @seconds_old += ticks.seconds

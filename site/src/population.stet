@@ -22,20 +22,48 @@ pub fn Population.famished(self) -> Int { @insects.count(insect => insect.appeti
 
 pub fn Population.figures(self) -> List<Figure> { @insects.map(insect => insect.figure()) }
 
+pub spec fn Population.has_id(self, id: Int) -> Bool {
+  any insect in @insects { insect.id == id }
+}
+
 pub fn Population.hatch(edit self, at: Vec2, edit rng: Rng) {
   @hatched += 1
   @insects.push(Insect(@hatched, at, edit rng))
 }
 
 pub fn Population.hatch_until(edit self, count: Int, edit rng: Rng) {
-  while @insects.size < count { @hatch(field.random_place(edit rng), edit rng) }
+  claim @insects.size == max(count, old @insects.size) and @adds_hatchlings_to(old self)
+
+  while @insects.size < count {
+    invariant @insects.size <= max(count, old @insects.size) and @adds_hatchlings_to(old self)
+
+    @hatch(field.random_place(edit rng), edit rng)
+  }
+}
+
+spec fn Population.adds_hatchlings_to(self, earlier: Population) -> Bool {
+  @hatched >= earlier.hatched
+    and @insects.size >= earlier.insects.size
+    and every k, insect in @insects {
+      if k < earlier.insects.size {
+        identical(insect, earlier.insects[k])
+      } else {
+        insect.id > earlier.hatched and insect.temper.is_clean()
+      }
+    }
+}
+
+pub spec fn Population.is_touched(self, index: Int) -> Bool {
+  require 0 <= index < @insects.size
+
+  neighbors.is_touched(index, @insects.map(insect => insect.figure()))
 }
 
 // The temper that an insect is owed in the next tick, by its own record and who is touching it now.
 pub spec fn Population.next_temper(self, index: Int) -> Temper {
   require 0 <= index < @insects.size
 
-  @insects[index].temper.after(neighbors.is_touched(index, @insects.map(insect => insect.figure())))
+  @insects[index].temper.after(@is_touched(index))
 }
 
 // Whether `later` is that same insect, with the temper that it's owed.
@@ -49,6 +77,11 @@ pub spec fn Population.becomes(self, index: Int, later: Insect) -> Bool {
 pub fn Population.step(edit self, edit pasture: Pasture, edit rng: Rng) {
   claim @insects.size == old @insects.size
   claim every k, insect in @insects { (old self).becomes(k, insect) }
+  claim every k, insect in @insects {
+    if insect.appetite.is_starved() { (old @insects)[k].appetite.is_all_but_empty() }
+  }
+
+  claim @hatched == old @hatched and pasture.is_grazed_from(old pasture, @insects.size)
 
   senses = neighbors.sense_all(@figures())
   step_each(edit @insects, senses, edit pasture, edit rng)
@@ -59,17 +92,30 @@ fn step_each(edit insects: [Insect], senses: [Senses], edit pasture: Pasture, ed
   claim every k in 0..insects.size {
     insects[k].temper == (old insects)[k].temper.after(senses[k].is_touched)
       and insects[k].id == (old insects)[k].id
+      and if insects[k].appetite.is_starved() { (old insects)[k].appetite.is_all_but_empty() }
   }
 
-  for index in 0..insects.size { insects[index].step(senses[index], edit pasture, edit rng) }
+  claim pasture.is_grazed_from(old pasture, insects.size)
+
+  for index in 0..insects.size {
+    invariant pasture.is_grazed_from(old pasture, index)
+
+    insects[index].step(senses[index], edit pasture, edit rng)
+  }
 }
 
 // Takes out those who have starved, and returns them.
 pub fn Population.remove_starved(edit self) -> List<Insect> {
+  claim identical(@insects, (old @insects).filter(insect => not insect.appetite.is_starved()))
+  claim @hatched == old @hatched
+
   @remove_where(insect => insect.appetite.is_starved())
 }
 
 pub fn Population.remove_marchers(edit self) -> List<Insect> {
+  claim identical(@insects, (old @insects).filter(insect => not insect.is_gregarious()))
+  claim @hatched == old @hatched
+
   @remove_where(insect => insect.is_gregarious())
 }
 

@@ -51,12 +51,16 @@ pub type World {
   claim every pub method { @history.keeps_all_of(old @history) }
   claim every pub method except [step] { identical(@history, old @history) }
 
+  // Nothing that a player does reaches an insect, except through the food.
+  claim every pub method except [step] { identical(@population, old @population) }
+
 // The rain comes in the last tick of a season's two minutes.
 spec fn World.is_rain_due(self) -> Bool { @season.tick + 1 >= 120 * 30 }
 
 pub fn World.new(seed: Int) -> World {
   claim result.pasture.in_basket == 11_000 and result.pasture.planted == result.pasture.eaten == 0
   claim result.season.number == 1 and result.season.tick == 0
+  claim every insect in result.population.insects { insect.temper.is_clean() }
 
   var world = World { rng: random.new(seed) }
   world.population.hatch_until(world.season.climate().insects, edit world.rng)
@@ -73,15 +77,51 @@ pub fn World.plant(edit self, crop: Crop, center: Vec2) {
 }
 
 pub fn World.step(edit self) {
+  spec before = old @population
+  spec does_rain = (old self).is_rain_due()
+
+  // Each insect has the temper that it was owed, or else has just hatched with a clean record.
+  claim @population.hatched >= before.hatched
+  claim every insect in @population.insects {
+    if insect.id <= before.hatched {
+      any k in 0..before.insects.size { before.becomes(k, insect) }
+    } else {
+      does_rain and insect.temper.is_clean()
+    }
+  }
+
+  // A player who keeps a green insect apart never sees it turn, or grow touchier.
+  claim every k, was in before.insects {
+    every insect in @population.insects {
+      if insect.id == was.id {
+        insect.temper.joins_at == was.temper.joins_at
+          and insect.temper.calms_at == was.temper.calms_at
+          and if insect.is_gregarious() { was.is_gregarious() or before.is_touched(k) }
+      }
+    }
+  }
+
+  // Nobody is lost, except by starving or by flying off with the swarm.
+  claim every k, was in before.insects {
+    @population.has_id(was.id)
+      or was.appetite.is_all_but_empty()
+      or (does_rain and before.next_temper(k).is_gregarious())
+  }
+
+  claim if does_rain {
+    @population.insects.size >= @season.climate().insects
+      and every insect in @population.insects { not insect.is_gregarious() }
+  }
+
   // A cell is worn only by a marcher that stands in it. At the rain, those have since flown off.
-  claim if not (old self).is_rain_due() {
+  claim if not does_rain {
     every cell: Cell {
       @history.wear.footfalls[cell] - old @history.wear.footfalls[cell]
         == history.marchers_in(cell, @population.figures())
     }
   }
 
-  claim if (old self).is_rain_due() {
+  claim if does_rain {
     @season.number == old @season.number + 1 and @season.tick == 0 and @pasture.in_basket == 11_000
   } else {
     @season.number == old @season.number and @season.tick == old @season.tick + 1
@@ -105,6 +145,18 @@ pub fn World.step(edit self) {
 }
 
 fn World.step_insects(edit self) {
+  spec earlier = old @population
+  claim every insect in @population.insects {
+    any k in 0..earlier.insects.size { earlier.becomes(k, insect) }
+  }
+
+  claim every was in earlier.insects {
+    @population.has_id(was.id) or was.appetite.is_all_but_empty()
+  }
+
+  claim @population.hatched == earlier.hatched
+  claim @pasture.is_grazed_from(old @pasture, earlier.insects.size)
+
   before = @population.figures()
   @population.step(edit @pasture, edit @rng)
   @traces.add_changes(before, @population.insects)
@@ -116,6 +168,18 @@ fn World.step_insects(edit self) {
 
 // When the rain comes, the swarm flies off, and hatchlings join those who stayed green.
 fn World.change_season(edit self) {
+  spec earlier = old @population
+  claim every insect in @population.insects {
+    if insect.id <= earlier.hatched {
+      not insect.is_gregarious() and any was in earlier.insects { identical(was, insect) }
+    } else {
+      insect.temper.is_clean()
+    }
+  }
+
+  claim every was in earlier.insects { @population.has_id(was.id) or was.is_gregarious() }
+  claim @population.hatched >= earlier.hatched
+
   swarm = @population.remove_marchers()
   for insect in swarm { @traces.add(:flight, insect) }
   @reports.push(Report {

@@ -50,6 +50,34 @@ test "the rain fills the basket, and leaves the standing food and the accounts a
   expect world.pasture.leaves == before.leaves
 }
 
+test "those who are green at the rain stay on with their records, and hatchlings fill the gaps" {
+  var dry = World.provoked()
+  var wet = dry.on_the_eve_of_rain()
+  dry.step()
+  wet.step()
+
+  green = dry.population.insects.filter(insect => not insect.is_gregarious())
+  expect green.any(insect => insect.temper.level > 0)
+  expect wet.population.insects[..green.size] == green
+
+  hatchlings = wet.population.insects[green.size..]
+  expect hatchlings.map(insect => insect.id) == List.filled_by(360 - green.size, k => 331 + k)
+  expect hatchlings.all(insect => insect.temper.level == 0)
+}
+
+test "planting under a band comes out of the basket, and changes no insect or scar" {
+  before = World.provoked()
+  place = before.population.insects.filter(insect => insect.is_gregarious())[0].body.at
+  expect before.history.wear.footfalls[field.cell_at(place)] > 0
+  for crop in Crop.all {
+    var world = copy before
+    world.plant(crop, place)
+    grown = world.pasture.standing() - before.pasture.standing()
+    expect before.pasture.in_basket - world.pasture.in_basket == grown > 0
+    expect world.population == before.population and world.history == before.history
+  }
+}
+
 test "careful planting wins the first season" {
   set_time_limit(2m)
   var world = World.without_wind()

@@ -60,6 +60,13 @@ pub fn Pasture.bite(edit self, cell: Cell) -> Bool {
   true
 }
 
+// Nothing has happened since `earlier`, but for up to so many bites.
+pub spec fn Pasture.is_grazed_from(self, earlier: Pasture, bites: Int) -> Bool {
+  @planted == earlier.planted
+    and @in_basket == earlier.in_basket
+    and 0 <= @eaten - earlier.eaten <= bites
+}
+
 // Starts a season with a full basket. Whatever is standing stays.
 pub fn Pasture.refill_basket(edit self) {
   claim @in_basket == supply and @leaves == old @leaves and @eaten == old @eaten

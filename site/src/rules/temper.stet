@@ -35,6 +35,8 @@ pub fn Temper.new(calms_at: CalmingLevel, joins_at: JoiningLevel) -> Temper {
 
 pub fn Temper.is_gregarious(self) -> Bool { @temperament == :gregarious }
 
+pub spec fn Temper.is_clean(self) -> Bool { @level == 0 and @temperament == :solitary }
+
 // Whether the latest tick added a bump to the record.
 pub fn Temper.was_just_bumped(self) -> Bool { @numb_ticks == ticks_between_bumps - 1 }
 

@@ -29,6 +29,7 @@ pub fn Appetite.digest(edit self, effort: F32) {
   proved require -1 <= @fullness <= 1 and 1 <= effort <= 2
   claim -1 <= @fullness <= 1 and if @is_hungry { @fullness <= full_above }
   claim if @is_starved() { (old self).is_all_but_empty() }
+  claim if old @fullness > 0 { old @fullness - 0.01 <= @fullness < old @fullness }
 
   @fullness -= (0.007 + 0.02 * @fullness) * effort * ticks.seconds
   if @fullness < hungry_below { @is_hungry = true }

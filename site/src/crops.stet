@@ -17,11 +17,46 @@ pub fn Crop.grows_at(self, place: Vec2, drought: F32) -> Bool {
   field.is_well_inside(place) and soil.moisture(place, drought) > @least_moisture
 }
 
+// Every cell of the patch where the crop grows has gained leaves, unless it's full or the basket
+// ran out, and no other has changed.
+pub spec fn Crop.is_sown(
+  self,
+  before: Pasture,
+  after: Pasture,
+  center: Vec2,
+  drought: F32,
+) -> Bool {
+  every cell: Cell {
+    place = field.center_of(cell)
+    if (place - center).length() < @radius and @grows_at(place, drought) {
+      has_gained_if_it_could(cell, before, after)
+    } else {
+      after.leaves[cell] == before.leaves[cell]
+    }
+  }
+}
+
+spec fn has_gained_if_it_could(cell: Cell, before: Pasture, after: Pasture) -> Bool {
+  gain = after.leaves[cell] - before.leaves[cell]
+  gain > 0 or (gain == 0 and (after.leaves[cell] == 80 or after.in_basket == 0))
+}
+
 // Plants a round patch, which thins toward its edge. Ground that's too dry costs nothing.
 // Returns the cells that gained leaves.
 pub fn Crop.plant(self, edit pasture: Pasture, center: Vec2, drought: F32) -> ignorable List<Cell> {
+  claim @is_sown(old pasture, pasture, center, drought)
+
   var planted = List<Cell>()
-  for cell in field.cells_within(center, @radius) {
+  cells = field.cells_within(center, @radius)
+  for done, cell in cells {
+    invariant every other: Cell {
+      if cells[..done].has(other) and @grows_at(field.center_of(other), drought) {
+        has_gained_if_it_could(other, old pasture, pasture)
+      } else {
+        pasture.leaves[other] == old pasture.leaves[other]
+      }
+    }
+
     (place, before) = (field.center_of(cell), pasture.leaves[cell])
     if @grows_at(place, drought) { pasture.plant(cell, @leaves_at((place - center).length())) }
     if pasture.leaves[cell] > before { planted.push(cell) }
@@ -31,6 +66,8 @@ pub fn Crop.plant(self, edit pasture: Pasture, center: Vec2, drought: F32) -> ig
 }
 
 fn Crop.leaves_at(self, distance: F32) -> Size {
+  claim result >= 1
+
   fullness = 1 - 0.6 * (distance / @radius).powi(2)
   (@richness * fullness).round().to_int_clamped(1, 100)
 }

@@ -32,6 +32,10 @@ pub fn is_inside(place: Vec2) -> Bool { rim_ratio(place) < 1 }
 pub fn is_well_inside(place: Vec2) -> Bool { rim_ratio(place) < 0.95 }
 
 pub fn cells_within(center: Vec2, radius: F32) -> List<Cell> {
+  claim every cell: Cell {
+    result.has(cell) == ((center_of(cell) - center).length() < radius)
+  }
+
   var cells = List<Cell>()
   for cell in 0..cell_count {
     if (center_of(cell) - center).length() < radius { cells.push(cell) }

@@ -6,9 +6,11 @@ import ./appetite { Appetite }
 import ./body { Body }
 import ./instincts
 import ./neighbors { Figure, Senses }
+import ./rules/grid { Cell }
 import ./rules/pasture { Pasture }
 import ./rules/temper { Temper }
 import ./ticks
+import ./field
 
 pub type Insect {
   pub readonly id: Int,
@@ -52,7 +54,16 @@ pub fn Insect.step(edit self, senses: Senses, edit pasture: Pasture, edit rng: R
   claim @temper == (old @temper).after(senses.is_touched)
   claim @id == old @id
   claim if @appetite.is_starved() { (old @appetite).is_all_but_empty() }
+
+  // It eats only from the cell that it stands in, and is fuller exactly when a leaf has gone.
   claim pasture.is_grazed_from(old pasture, 1)
+  claim every cell: Cell {
+    cell == field.cell_at(old @body.at) or pasture.leaves[cell] == old pasture.leaves[cell]
+  }
+
+  claim if not (old @appetite).is_starved() {
+    (@appetite.fullness > old @appetite.fullness) == (pasture.eaten > old pasture.eaten)
+  }
 
   @temper = @temper.after(senses.is_touched)
   @seconds_old += ticks.seconds

@@ -73,6 +73,8 @@ pub fn World.seconds(self, between: F32 = 0) -> F32 {
 }
 
 pub fn World.plant(edit self, crop: Crop, center: Vec2) {
+  claim crop.is_sown(old @pasture, @pasture, center, @season.drought())
+
   for cell in crop.plant(edit @pasture, center, @season.drought()) { @greenery.sprout(cell, crop) }
 }
 

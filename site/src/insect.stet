@@ -20,8 +20,10 @@ pub type Insect {
   pub readonly seconds_old: F32 = 0,
 }
   claim -1 <= @appetite.fullness <= 1
+  claim field.is_inside(@body.at)
 
 pub fn Insect.new(id: Int, at: Vec2, edit rng: Rng) -> Insect {
+  proved require field.is_inside(at)
   claim result.id == id and result.temper.level == 0 and not result.temper.is_gregarious()
 
   (turn, luck) = rng.float32_pair()

@@ -27,6 +27,8 @@ pub spec fn Population.has_id(self, id: Int) -> Bool {
 }
 
 pub fn Population.hatch(edit self, at: Vec2, edit rng: Rng) {
+  proved require field.is_inside(at)
+
   @hatched += 1
   @insects.push(Insect(@hatched, at, edit rng))
 }

@@ -100,6 +100,29 @@ test "left to the wind, a swarm forms and flies off, and the next season starts 
   expect not world.history.has_outbreak() and world.history.wear.footfalls.sum() == worn > 0
 }
 
+test "the four years come round again, and every insect and leaf is accounted for" {
+  set_time_limit(10m)
+  var world = World(2)
+  for mouths in [330, 360, 410, 420, 330] {
+    expect (world.population.insects.size, world.pasture.in_basket) == (mouths, 11_000)
+    for _ in 0..120 {
+      world.run_for(1)
+      expect world.pasture.planted == world.pasture.leaves.sum() + world.pasture.eaten
+
+      // An insect that had lost its facing or its speed to a NaN would never move again.
+      expect world.population.insects.all(
+        insect => insect.body.facing.length() > 0.99 and insect.body.speed < 7.01
+      )
+    }
+
+    report = world.reports[world.reports.size - 1]
+    expect report.green + report.swarmed + report.starved == mouths
+  }
+
+  expect world.reports.map(report => report.number) == [1, 2, 3, 4, 5]
+  expect world.reports[4].title == "The kind year"
+}
+
 test "even if every insect starves, the rain hatches more" {
   set_time_limit(2m)
   var world = World.without_wind()

@@ -14,6 +14,11 @@ import ./panels/journal { Journal }
 import ./panels/lens { StudyCard }
 import ./panels/markers { OutbreakMarkers }
 import ./panels/toolbar { FoodAccounts, Tools }
+import ./world { World }
+
+// The world's claims can't see it being swapped for a new one, which only the player may ask for.
+claim never uses World.new except [game.first_world, game.start_over]
+claim before game.start_over() { dialog.confirm returned true }
 
 var screen: HTMLCanvasElement? = none
 var has_gpu: Bool? = none

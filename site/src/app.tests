@@ -307,6 +307,18 @@ test "starting over clears the field, even while an outbreak is picked out" {
   expect tab.texts(css(".food dd")) == ["11,000", "0", "0", "0"] and tab.count(css(".marker")) == 0
 }
 
+test "thinking better of starting over keeps the field" {
+  set_time_limit(12m)
+  tab = open_field()
+  wait(400ms)
+  tab.press("3")
+  click_at(tab, riverbed)
+  tab.press("r")
+  tab.click("Cancel")
+  wait(400ms)
+  expect tab.texts(css(".food dd"))[..2] == ["10,520", "480"]
+}
+
 test "the field outlasts the loss of the GPU" {
   set_time_limit(12m)
   tab = open_field()

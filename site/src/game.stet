@@ -20,7 +20,7 @@ pub table Pace | rate: F64 {
   fast         | 4
 }
 
-pub var world = World(1)
+pub var world = first_world()
 pub var pace = Pace.steady
 pub var camera = Camera()
 pub var study: Study? = none
@@ -31,6 +31,9 @@ var is_following = false
 
 // The part of a tick that has passed since the last whole one.
 var between = 0.0
+
+// This has a name so that the claim in app.stet can allow it. It's only for opening the page.
+fn first_world() -> World { World(1) }
 
 pub fn advance(seconds: F64) {
   @between += seconds * @pace.rate * F64(ticks.per_second)

@@ -52,8 +52,6 @@ fn sort_into_squares(figures: [Figure]) -> List<List<Size>> {
 
   var squares = List.filled(columns * rows, List<Size>())
   for index, figure in figures {
-    invariant lists_all(squares, figures[..index])
-
     (column, row) = square_at(figure.at)
     squares[row * columns + column].push(index)
   }

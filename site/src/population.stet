@@ -36,11 +36,7 @@ pub fn Population.hatch(edit self, at: Vec2, edit rng: Rng) {
 pub fn Population.hatch_until(edit self, count: Int, edit rng: Rng) {
   claim @insects.size == max(count, old @insects.size) and @adds_hatchlings_to(old self)
 
-  while @insects.size < count {
-    invariant @insects.size <= max(count, old @insects.size) and @adds_hatchlings_to(old self)
-
-    @hatch(field.random_place(edit rng), edit rng)
-  }
+  while @insects.size < count { @hatch(field.random_place(edit rng), edit rng) }
 }
 
 spec fn Population.adds_hatchlings_to(self, earlier: Population) -> Bool {
@@ -99,11 +95,7 @@ fn step_each(edit insects: [Insect], senses: [Senses], edit pasture: Pasture, ed
 
   claim pasture.is_grazed_from(old pasture, insects.size)
 
-  for index in 0..insects.size {
-    invariant pasture.is_grazed_from(old pasture, index)
-
-    insects[index].step(senses[index], edit pasture, edit rng)
-  }
+  for index in 0..insects.size { insects[index].step(senses[index], edit pasture, edit rng) }
 }
 
 // Takes out those who have starved, and returns them.

@@ -4,13 +4,13 @@ import random { Rng }
 import shading { Vec2, direction, mix, vec2 }
 import ./appetite { Appetite }
 import ./body { Body }
+import ./field
 import ./instincts
 import ./neighbors { Figure, Senses }
 import ./rules/grid { Cell }
 import ./rules/pasture { Pasture }
 import ./rules/temper { Temper }
 import ./ticks
-import ./field
 
 pub type Insect {
   pub readonly id: Int,

@@ -65,6 +65,14 @@ test "those who are green at the rain stay on with their records, and hatchlings
   expect hatchlings.all(insect => insect.temper.level == 0)
 }
 
+test "the tick that brings the rain wears the ground just as any other does" {
+  var dry = World.provoked()
+  var wet = dry.on_the_eve_of_rain()
+  dry.step()
+  wet.step()
+  expect wet.season.number == 2 and wet.history == dry.history
+}
+
 test "planting under a band comes out of the basket, and changes no insect or scar" {
   before = World.provoked()
   place = before.population.insects.filter(insect => insect.is_gregarious())[0].body.at

@@ -73,6 +73,17 @@ test "the tick that brings the rain wears the ground just as any other does" {
   expect wet.season.number == 2 and wet.history == dry.history
 }
 
+test "an outbreak that the rain cuts short still has stripped ground to show" {
+  var world = World.without_wind()
+  world.plant(:aloe, vec2(0, 0))
+  while not world.history.has_outbreak() { world.step() }
+  world = world.on_the_eve_of_rain()
+  world.run_for(1)
+
+  // The picture takes off a cell's topsoil at 44 footfalls.
+  expect world.history.footprints[0].footfalls.count(count => count >= 44) > 0
+}
+
 test "planting under a band comes out of the basket, and changes no insect or scar" {
   before = World.provoked()
   place = before.population.insects.filter(insect => insect.is_gregarious())[0].body.at

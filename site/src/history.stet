@@ -24,6 +24,12 @@ pub type History {
 }
   claim @footprints.size == @outbreaks.size
 
+  // However brief an outbreak was, there's stripped ground at its marker, and that's its own.
+  claim every k, outbreak in @outbreaks {
+    cell = field.cell_at(outbreak.origin)
+    @wear.is_stripped(cell) and @footprints[k].is_stripped(cell)
+  }
+
 pub fn History.new() -> History { History { tracks: List.filled(cell_count, Track {}) } }
 
 pub fn History.has_outbreak(self) -> Bool {

@@ -8,7 +8,7 @@ import shading {
 import ../field
 import ../history { Track }
 import ../rules/grid { cell_count, columns, rows }
-import ../rules/wear { Wear }
+import ../rules/wear { Wear, footfalls_to_strip }
 import ./shapes { coverage, dice, limb, terraced }
 import ./stage { Stage }
 
@@ -30,7 +30,7 @@ pub fn survey(wear: Wear, tracks: [Track], seconds: F32) -> Grid<Scar> {
   scars.cells.each((cell, edit scar) => {
     track = latest_tracks.items()[cell]
     scar = Scar {
-      depth: ln(1 + footfalls.items()[cell] / 22) / ln(3),
+      depth: ln(1 + 2 * footfalls.items()[cell] / F32(footfalls_to_strip)) / ln(3),
       rawness: exp((track.seconds - seconds) / 14),
       heading_x: track.heading.x,
       heading_y: track.heading.y,

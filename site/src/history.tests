@@ -24,5 +24,5 @@ test "each outbreak is entered once, with where it began and how large it grew" 
     Outbreak { number: 1, origin: west, began: 2, ended: 5, peak: 40 },
     Outbreak { number: 2, origin: east, began: 7, peak: 12 },
   ]
-  expect history.footprints.map(wear => wear.footfalls.sum()) == [10 + 40 + 4, 12]
+  expect history.footprints.map(wear => wear.footfalls.sum()) == [10 * 181 + 40 + 4, 12 * 181]
 }

@@ -116,12 +116,7 @@ pub fn World.step(edit self) {
   }
 
   // A cell is worn only by a marcher that stands in it. At the rain, those have since flown off.
-  claim if not does_rain {
-    every cell: Cell {
-      @history.wear.footfalls[cell] - old @history.wear.footfalls[cell]
-        == history.marchers_in(cell, @population.figures())
-    }
-  }
+  claim if not does_rain { @history.is_worn_by(@population.figures(), old @history) }
 
   claim if does_rain {
     @season.number == old @season.number + 1 and @season.tick == 0 and @pasture.in_basket == 11_000

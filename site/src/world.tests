@@ -84,6 +84,13 @@ test "an outbreak that the rain cuts short still has stripped ground to show" {
   expect world.history.footprints[0].footfalls.count(count => count >= 44) > 0
 }
 
+test "an outbreak ends in the very tick that its swarm flies off" {
+  var world = World.provoked().on_the_eve_of_rain()
+  world.step()
+  expect world.population.marching() == 0
+  expect world.history.outbreaks[0].ended == world.seconds()
+}
+
 test "planting under a band comes out of the basket, and changes no insect or scar" {
   before = World.provoked()
   place = before.population.insects.filter(insect => insect.is_gregarious())[0].body.at

@@ -118,6 +118,13 @@ pub fn World.step(edit self) {
   // A cell is worn only by a marcher that stands in it. At the rain, those have since flown off.
   claim if not does_rain { @history.is_worn_by(@population.figures(), old @history) }
 
+  // The journal agrees with the census.
+  claim if @history.has_outbreak() {
+    @population.marching() > 3
+  } else {
+    @population.marching() < 10
+  }
+
   claim if does_rain {
     @season.number == old @season.number + 1 and @season.tick == 0 and @pasture.in_basket == 11_000
   } else {

@@ -99,6 +99,14 @@ pub fn History.record(edit self, figures: [Figure], seconds: F32) {
   }
 }
 
+// Records that every marcher has flown off.
+pub fn History.record_flight(edit self, seconds: F32) {
+  claim @keeps_all_of(old self) and not @has_outbreak()
+  claim identical(@wear, old @wear) and @outbreaks.size == old @outbreaks.size
+
+  @follow_outbreak(0, seconds)
+}
+
 fn History.tread(edit self, marcher: Figure, seconds: F32) {
   cell = field.cell_at(marcher.at)
   @wear.tread(cell)

@@ -20,7 +20,11 @@ pub fn Population.marching(self) -> Int { @insects.count(insect => insect.is_gre
 
 pub fn Population.famished(self) -> Int { @insects.count(insect => insect.appetite.is_famished()) }
 
-pub fn Population.figures(self) -> List<Figure> { @insects.map(insect => insect.figure()) }
+pub fn Population.figures(self) -> List<Figure> {
+  claim result.count(figure => figure.is_gregarious) == @marching()
+
+  @insects.map(insect => insect.figure())
+}
 
 pub spec fn Population.has_id(self, id: Int) -> Bool {
   any insect in @insects { insect.id == id }

@@ -183,9 +183,12 @@ fn World.change_season(edit self) {
 
   claim every was in earlier.insects { @population.has_id(was.id) or was.is_gregarious() }
   claim @population.hatched >= earlier.hatched
+  claim @population.insects.size >= @season.climate().insects
+  claim @population.marching() == 0 and not @history.has_outbreak()
 
   swarm = @population.remove_marchers()
   for insect in swarm { @traces.add(:flight, insect) }
+  @history.record_flight(@seconds())
   @reports.push(Report {
     number: @season.number,
     title: @season.climate().title,

@@ -70,7 +70,11 @@ test "the tick that brings the rain wears the ground just as any other does" {
   var wet = dry.on_the_eve_of_rain()
   dry.step()
   wet.step()
-  expect wet.season.number == 2 and wet.history == dry.history
+  expect wet.season.number == 2 and wet.history.wear == dry.history.wear
+  expect wet.history.footprints == dry.history.footprints
+    and wet.history.tracks == dry.history.tracks
+  expect wet.history.outbreaks
+    == [history.Outbreak { ..dry.history.outbreaks[0], ended: dry.seconds() }]
 }
 
 test "an outbreak that the rain cuts short still has stripped ground to show" {

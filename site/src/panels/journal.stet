@@ -43,6 +43,6 @@ fn entry(outbreak: Outbreak) -> Text {
   season_number = (outbreak.began / F32(length_in_seconds)).ceil().to_fixed(0)
   opening = "In season {season_number}, {outbreak.peak} marched at its height."
   ended = outbreak.ended else return "{opening} It's still going."
-  seconds = (ended - outbreak.began).ceil().to_int_clamped()
+  seconds = max((ended - outbreak.began).ceil().to_int_clamped(), 1)
   "{opening} It lasted {seconds.with_noun("second", "seconds")}."
 }

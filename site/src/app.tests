@@ -124,6 +124,9 @@ test "the wind sows until the player plants" {
   wait(2s)
   expect tab.texts(css(".basket dd")) != ["11,000"]
 
+  click_at(tab, vec2(-73, -41))
+  expect tab.is_checked("Wind sows")
+
   click_at(tab, riverbed)
   left = tab.texts(css(".basket dd"))
   wait(10s)

@@ -3,7 +3,7 @@ import shading { vec2 }
 test "the advice follows a game from bare ground to an outbreak and an empty basket" {
   var world = World(1)
   expect for_world(world).starts_with("Click or drag")
-  world.is_wind_sowing = false
+  world.set_wind(false)
   expect for_world(world).starts_with("Food is short")
   for x in -3..=3 { world.plant(:aloe, vec2(F32(x) * 8, 0)) }
   expect for_world(world).starts_with("All is calm")

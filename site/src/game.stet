@@ -63,7 +63,7 @@ pub fn toggle_pace(chosen: Pace) {
 // Someone who starts over means to play, so the whole basket is theirs.
 pub fn start_over() {
   @world = World(Random.below(1_000_000))
-  @world.is_wind_sowing = false
+  @world.set_wind(false)
   @recalled_outbreak = none
   end_study()
 }
@@ -82,13 +82,9 @@ pub fn end_study() {
   if @study.take() is not none { zoom_by(0) }
 }
 
-// Once the player plants, the wind leaves the basket to them.
-pub fn plant(crop: Crop, place: Vec2) {
-  @world.is_wind_sowing = false
-  @world.plant(crop, place)
-}
+pub fn plant(crop: Crop, place: Vec2) { @world.plant(crop, place) }
 
-pub fn toggle_wind() { @world.is_wind_sowing = not @world.is_wind_sowing }
+pub fn toggle_wind() { @world.set_wind(not @world.is_wind_sowing) }
 
 pub fn recall(outbreak: Int?) { @recalled_outbreak = outbreak }
 

@@ -72,7 +72,7 @@ pub type Twin { pub readonly world: World, frames_ahead: Int = 0 }
 
 pub fn Twin.new(is_wind_sowing: Bool) -> Twin {
   var world = World(1)
-  world.is_wind_sowing = is_wind_sowing
+  world.set_wind(is_wind_sowing)
   Twin { world }
 }
 

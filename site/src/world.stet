@@ -21,7 +21,7 @@ pub type World {
   pub readonly season: Season = Season(),
   pub readonly reports: List<Report> = [],
   pub readonly starved_this_season: Int = 0,
-  pub is_wind_sowing: Bool = true,
+  pub readonly is_wind_sowing: Bool = true,
   tick: Int = 0,
   rng: Rng,
 }
@@ -54,6 +54,9 @@ pub type World {
   // Nothing that a player does reaches an insect, except through the food.
   claim every pub method except [step] { identical(@population, old @population) }
 
+  // Only the player starts or stops the wind.
+  claim every pub method except [plant, set_wind] { @is_wind_sowing == old @is_wind_sowing }
+
 // The rain comes in the last tick of a season's two minutes.
 spec fn World.is_rain_due(self) -> Bool { @season.tick + 1 >= 120 * 30 }
 
@@ -72,9 +75,18 @@ pub fn World.seconds(self, between: F32 = 0) -> F32 {
   (F32(@tick) + between) / F32(ticks.per_second)
 }
 
+pub fn World.set_wind(edit self, is_sowing: Bool) { @is_wind_sowing = is_sowing }
+
+// Once the player has planted a leaf, the wind leaves the basket to them.
 pub fn World.plant(edit self, crop: Crop, center: Vec2) {
   claim crop.is_sown(old @pasture, @pasture, center, @season.drought())
+  claim @is_wind_sowing == (old @is_wind_sowing and @pasture.planted == old @pasture.planted)
 
+  @is_wind_sowing = false
+  @sow(crop, center)
+}
+
+fn World.sow(edit self, crop: Crop, center: Vec2) {
   for cell in crop.plant(edit @pasture, center, @season.drought()) { @greenery.sprout(cell, crop) }
 }
 
@@ -138,7 +150,7 @@ pub fn World.step(edit self) {
   @tick += 1
   @season.step()
   if @is_wind_sowing and wind.next_seed(@pasture, @season, edit @rng) is some((crop, place)) {
-    @plant(crop, place)
+    @sow(crop, place)
   }
 
   @traces.step()

@@ -82,8 +82,9 @@ pub fn World.plant(edit self, crop: Crop, center: Vec2) {
   claim crop.is_sown(old @pasture, @pasture, center, @season.drought())
   claim @is_wind_sowing == (old @is_wind_sowing and @pasture.planted == old @pasture.planted)
 
-  @is_wind_sowing = false
+  planted_before = @pasture.planted
   @sow(crop, center)
+  if @pasture.planted > planted_before { @is_wind_sowing = false }
 }
 
 fn World.sow(edit self, crop: Crop, center: Vec2) {

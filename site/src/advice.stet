@@ -1,25 +1,35 @@
 // One line that tells the player what matters most just now.
 import ./world { World }
 
-pub fn for_world(world: World) -> Str {
+table Hint | needs_leaves: Bool | line: Str {
+  silent   | false              | "The field is silent. The next rain will hatch more."
+  empty    | false              | "The basket is empty until the rain."
+  welcome  | true               | "Click or drag to plant. Keep them fed, and keep them apart."
+  outbreak | true               | "A band is recruiting. Feed it on wide grass, and it will slowly calm."
+  short    | true               | "Food is short, and they'll crowd onto what's left. Plant widely."
+  jostled  | true               | "Orange legs mean too many bumps. Draw them apart with food nearby."
+  calm     | true               | "All is calm. Make the basket last until the rain."
+}
+
+pub fn for_world(world: World) -> Str { most_urgent(world).line }
+
+fn most_urgent(world: World) -> Hint {
+  // The advice never contradicts the figures beside it.
+  claim if result.needs_leaves { world.pasture.in_basket > 0 }
+  claim if result == :empty { world.pasture.in_basket == 0 }
+  claim if result == :calm { world.population.marching() == 0 }
+  claim if result == :outbreak { world.history.has_outbreak() }
+  claim (result == :silent) == world.population.insects.is_empty()
+
   (insects, pasture) = (world.population.insects, world.pasture)
-  if insects.is_empty() { return "The field is silent. The next rain will hatch more." }
-  if world.is_wind_sowing {
-    return "Click or drag to plant. Keep them fed, and keep them apart."
-  }
-
-  if pasture.in_basket == 0 { return "The basket is empty until the rain." }
-  if world.history.has_outbreak() {
-    return "A band is recruiting. Feed it on wide grass, and it will slowly calm."
-  }
-
-  if pasture.standing() < insects.size * 4 {
-    return "Food is short, and they'll crowd onto what's left. Plant widely."
-  }
-
+  if insects.is_empty() { return :silent }
+  if world.is_wind_sowing { return :welcome }
+  if pasture.in_basket == 0 { return :empty }
+  if world.history.has_outbreak() { return :outbreak }
+  if pasture.standing() < insects.size * 4 { return :short }
   if insects.count(insect => insect.temper.level * 2 > insect.temper.joins_at) >= 8 {
-    return "Orange legs mean too many bumps. Draw them apart with food nearby."
+    return :jostled
   }
 
-  "All is calm. Make the basket last until the rain."
+  :calm
 }

@@ -8,6 +8,7 @@ table Hint | needs_leaves: Bool | line: Str {
   outbreak | true               | "A band is recruiting. Feed it on wide grass, and it will slowly calm."
   short    | true               | "Food is short, and they'll crowd onto what's left. Plant widely."
   jostled  | true               | "Orange legs mean too many bumps. Draw them apart with food nearby."
+  strays   | false              | "Yellow is showing. Keep them apart, before a band forms."
   calm     | true               | "All is calm. Make the basket last until the rain."
 }
 
@@ -23,13 +24,13 @@ fn most_urgent(world: World) -> Hint {
 
   (insects, pasture) = (world.population.insects, world.pasture)
   if insects.is_empty() { return :silent }
-  if world.is_wind_sowing { return :welcome }
   if pasture.in_basket == 0 { return :empty }
+  if world.is_wind_sowing { return :welcome }
   if world.history.has_outbreak() { return :outbreak }
   if pasture.standing() < insects.size * 4 { return :short }
   if insects.count(insect => insect.temper.level * 2 > insect.temper.joins_at) >= 8 {
     return :jostled
   }
 
-  :calm
+  if world.population.marching() > 0 { :strays } else { :calm }
 }

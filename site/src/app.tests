@@ -73,6 +73,20 @@ test "a drag lays patches side by side" {
   expect tab.texts(css(".food dd"))[1] == "1,440"
 }
 
+test "a quick drag leaves no gaps" {
+  set_time_limit(12m)
+  tab = open_field()
+  tab.click("Aloe")
+  wait(400ms)
+  point_at(tab, vec2(-30, 0))
+  tab.pointer_down()
+  for x in [-10, 10, 30] { point_at(tab, vec2(F32(x), 0)) }
+  tab.pointer_up()
+
+  // That's twelve patches, 5.44 paces apart.
+  expect tab.texts(css(".food dd"))[1] == "4,774"
+}
+
 test "the ring under the pointer is pale where the crop would take, and red where it wouldn't" {
   set_time_limit(12m)
   tab = open_field()

@@ -4,6 +4,7 @@ import extra/gestures { Motion, Pointers }
 import ./crops { Crop }
 import ./draw/reticle { Aim }
 import ./game
+import ./stroke { Stroke }
 
 pub type Tool = seeds(Crop) | lens
 
@@ -12,7 +13,7 @@ pub var tool = Tool.seeds(:grass)
 var pointers = Pointers.new()
 var hovered_pixel: Vec2? = none
 var is_panning = false
-var last_planted: Vec2? = none
+var stroke = Stroke()
 
 pub fn choose(chosen: Tool) {
   @tool = chosen
@@ -30,7 +31,7 @@ pub fn press(event: PointerEvent) {
   @pointers.press(event)
   @is_panning = event.button != 0 or @pointers.count() > 1
   @hovered_pixel = pixel(event.x, event.y)
-  @last_planted = none
+  @stroke = Stroke()
 }
 
 pub fn move(event: PointerEvent) {
@@ -62,16 +63,9 @@ fn sow_along(motion: Motion) {
 fn use_tool(x: F64, y: F64) {
   place = game.camera.place_under(pixel(x, y))
   match @tool {
-    :seeds(crop) => sow(crop, place)
+    :seeds(crop) => for patch in @stroke.extend(place, crop) { game.plant(crop, patch) }
     :lens => game.begin_study(place)
   }
-}
-
-// A drag lays patches side by side, so that a slow hand doesn't heap them up.
-fn sow(crop: Crop, place: Vec2) {
-  if @last_planted is some(last) and (place - last).length() < crop.radius * 1.7 { return }
-  game.plant(crop, place)
-  @last_planted = place
 }
 
 fn pixel(x: F64, y: F64) -> Vec2 { vec2(F32(x), F32(y)) }

@@ -1,0 +1,15 @@
+// Where one press or drag lays its patches.
+import shading { Vec2 }
+import ./crops { Crop }
+
+pub type Stroke { last_patch: Vec2? = none }
+
+pub fn Stroke.new() -> Stroke { Stroke {} }
+
+// Carries the stroke on to a place, and returns the middles of the new patches. They lie side by
+// side, whatever the speed of the hand.
+pub fn Stroke.extend(edit self, to: Vec2, crop: Crop) -> List<Vec2> {
+  if @last_patch is some(last) and (to - last).length() < crop.radius * 1.7 { return [] }
+  @last_patch = to
+  [to]
+}

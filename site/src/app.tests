@@ -70,7 +70,7 @@ test "a drag lays patches side by side" {
   tab.pointer_down()
   for x in 1..=13 { point_at(tab, vec2(F32(x), 0)) }
   tab.pointer_up()
-  expect tab.texts(css(".food dd"))[1] == "1,440"
+  expect tab.texts(css(".food dd"))[1] == "1,262"
 }
 
 test "a quick drag leaves no gaps" {

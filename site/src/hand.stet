@@ -16,6 +16,8 @@ var is_panning = false
 var stroke = Stroke()
 
 pub fn choose(chosen: Tool) {
+  // A crop that's chosen in the middle of a drag mustn't fill in the ground behind the hand.
+  if chosen != @tool { @stroke = Stroke() }
   @tool = chosen
   if chosen != :lens { game.end_study() }
 }

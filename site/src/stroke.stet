@@ -9,7 +9,18 @@ pub fn Stroke.new() -> Stroke { Stroke {} }
 // Carries the stroke on to a place, and returns the middles of the new patches. They lie side by
 // side, whatever the speed of the hand.
 pub fn Stroke.extend(edit self, to: Vec2, crop: Crop) -> List<Vec2> {
-  if @last_patch is some(last) and (to - last).length() < crop.radius * 1.7 { return [] }
-  @last_patch = to
-  [to]
+  var last = @last_patch else {
+    @last_patch = to
+    return [to]
+  }
+
+  spacing = crop.radius * 1.7
+  var patches = List<Vec2>()
+  while (to - last).length() >= spacing {
+    last += (to - last).normalize_or_zero() * spacing
+    patches.push(last)
+  }
+
+  @last_patch = last
+  patches
 }

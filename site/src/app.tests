@@ -310,6 +310,14 @@ test "time can be stopped and hurried, and waits while the guide is open" {
   expect tab.is_visible("Season 1 · The kind year · rain in 1:50")
 }
 
+test "the pause key pauses, however long it's held" {
+  tab = open_tab("/")
+  tab.key_down("p")
+  tab.key_repeat("p")
+  tab.key_up("p")
+  expect tab.attribute("Pause", "aria-pressed") == "true"
+}
+
 test "starting over clears the field, even while an outbreak is picked out" {
   set_time_limit(12m)
   tab = open_field()

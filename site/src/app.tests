@@ -318,6 +318,15 @@ test "the pause key pauses, however long it's held" {
   expect tab.attribute("Pause", "aria-pressed") == "true"
 }
 
+test "a key that's held leaves the controls as one press does" {
+  command = each(commands.Command.all)
+  tab = open_tab("/")
+  tab.key_down(command.keys)
+  pressed = tab.screen()
+  tab.key_repeat(command.keys)
+  expect tab.screen() == pressed
+}
+
 test "starting over clears the field, even while an outbreak is picked out" {
   set_time_limit(12m)
   tab = open_field()

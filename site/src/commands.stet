@@ -25,7 +25,7 @@ pub live all = Command.all.map(id => shortcuts.Command { id, label: id.label, ke
 var listener = shortcuts.Listener()
 
 pub fn press(event: KeyEvent) {
-  if @listener.press(event, @all) is some(command) { run(command) }
+  if @listener.press(event, @all) is some(command) and not event.repeat { run(command) }
 }
 
 pub fn run(command: Command) {

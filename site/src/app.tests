@@ -87,6 +87,20 @@ test "a quick drag leaves no gaps" {
   expect tab.texts(css(".food dd"))[1] == "4,774"
 }
 
+test "the keys alone can aim and plant" {
+  set_time_limit(12m)
+  tab = open_field()
+  wait(400ms)
+  for key in "3 right right right right right up up s".words() { tab.press(key) }
+  expect tab.texts(css(".food dd"))[1] == "480"
+
+  // The ring is moved aside, since it tints what's under it.
+  for _ in 0..5 { tab.press("left") }
+  wait(1s)
+  draw_a_frame(tab)
+  expect count_near(tab, vec2(10, -4), 3, color => color.is_plant_green()) > 12
+}
+
 test "the ring under the pointer is pale where the crop would take, and red where it wouldn't" {
   set_time_limit(12m)
   tab = open_field()

@@ -101,6 +101,29 @@ test "the keys alone can aim and plant" {
   expect count_near(tab, vec2(10, -4), 3, color => color.is_plant_green()) > 12
 }
 
+test "the keys can do what a click does, with any tool and out of sight of a zoomed view" {
+  set_time_limit(12m)
+  tool = each("1", "2", "3", "4")
+  (by_mouse, by_keys) = (open_field(), open_field())
+  for tab in [by_mouse, by_keys] {
+    tab.press("p")
+    tab.press(tool)
+  }
+
+  wait(400ms)
+  outcome = css(".food dd, .study h2")
+  click_at(by_mouse, vec2(-40, -10))
+  expect by_keys.texts(outcome) != by_mouse.texts(outcome)
+
+  for _ in 0..2 { by_keys.press_in("Zoom in", "enter") }
+  for _ in 0..5 { by_keys.press("up") }
+  by_keys.key_down("left")
+  for _ in 1..20 { by_keys.key_repeat("left") }
+  by_keys.key_up("left")
+  by_keys.press("s")
+  expect by_keys.texts(outcome) == by_mouse.texts(outcome)
+}
+
 test "the ring under the pointer is pale where the crop would take, and red where it wouldn't" {
   set_time_limit(12m)
   tab = open_field()

@@ -46,7 +46,7 @@ task play {
     // A hidden tab gets no frames, so the gap is limited.
     if commands.open_notes is none { game.advance(min(now - last_frame, 250.0) / 1000.0) }
     last_frame = now
-    game.draw(canvas, hand.aim())
+    game.draw(canvas, hand.sights())
   }
 }
 

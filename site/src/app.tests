@@ -99,6 +99,12 @@ test "the keys alone can aim and plant" {
   wait(1s)
   draw_a_frame(tab)
   expect count_near(tab, vec2(10, -4), 3, color => color.is_plant_green()) > 12
+
+  // The lens is aimed with a pale cross.
+  expect color_at(tab, vec2(0, -4)).brightness() < 200
+  tab.press("4")
+  draw_a_frame(tab)
+  expect color_at(tab, vec2(0, -4)).brightness() > 200
 }
 
 test "the keys can do what a click does, with any tool and out of sight of a zoomed view" {

@@ -46,6 +46,15 @@ pub fn Camera.pixel_of(self, place: Vec2) -> Vec2 {
   (@turn(place) - @frame().top_left) * @pixels_per_pace()
 }
 
+pub fn Camera.middle(self) -> Vec2 { @window / 2 }
+
+// The place that's one cell from a pixel, in a direction on the screen. It stops at the field's
+// edge.
+pub fn Camera.place_beside(self, pixel: Vec2, direction: Vec2) -> Vec2 {
+  place = @place_under(pixel) + @turn(direction) * field.cell_size
+  place.max(field.size / -2).min(field.size / 2)
+}
+
 // Zooms by a factor, and carries what was under one pixel to another.
 pub fn Camera.drag(edit self, from: Vec2, to: Vec2, factor: F32) {
   held = @place_under(from)
@@ -53,7 +62,13 @@ pub fn Camera.drag(edit self, from: Vec2, to: Vec2, factor: F32) {
   @look_at(@center + held - @place_under(to))
 }
 
-pub fn Camera.zoom_by(edit self, factor: F32) { @drag(@window / 2, @window / 2, factor) }
+pub fn Camera.zoom_by(edit self, factor: F32) { @drag(@middle(), @middle(), factor) }
+
+// Pans until a place is well inside the window, or as near to that as the camera can go.
+pub fn Camera.bring_into_view(edit self, place: Vec2) {
+  pixel = @pixel_of(place)
+  @drag(pixel, pixel.max(@window * 0.25).min(@window * 0.75), 1)
+}
 
 // Moves part of the way to a place and a zoom.
 pub fn Camera.glide(edit self, place: Vec2, zoom: F32, share: F32) {

@@ -21,3 +21,21 @@ test "a zoom keeps the same place under the pointer, and zooming out shows the w
   camera.zoom_by(0)
   expect camera.place_under(pointer) == place
 }
+
+test "the keys take the aim to each edge, and keep it in view" {
+  var camera = Camera()
+  camera.resize(each(vec2(1440, 900), vec2(390, 800), vec2(740, 360)))
+  camera.zoom_by(F32(each(1..=6)))
+  direction = each(vec2(1, 0), vec2(-1, 0), vec2(0, 1), vec2(0, -1))
+
+  var aim = camera.middle()
+  for _ in 0..50 {
+    place = camera.place_beside(aim, direction)
+    camera.bring_into_view(place)
+    aim = camera.pixel_of(place)
+    expect 0 < aim.x < camera.window.x and 0 < aim.y < camera.window.y
+  }
+
+  expect (aim - camera.middle()).normalize_or_zero().dot(direction) > 0.999
+  expect (field.rim_ratio(camera.place_under(aim)) - 1).abs() < 0.001
+}

@@ -1,19 +1,26 @@
 // Everything that a key can do. The buttons and the guide's list of keys use the same commands.
+import shading { vec2 }
 import widgets/dialog
 import widgets/shortcuts
 import ./game
 import ./hand
 
-pub table Command | label: Str      | keys: Str {
-  grass           | "Plant grass"   | "1"
-  clover          | "Plant clover"  | "2"
-  aloe            | "Plant aloe"    | "3"
-  lens            | "Use the lens"  | "4"
-  pause           | "Pause"         | "p"
-  hurry           | "Fast forward"  | "f"
-  start_over      | "Start over"    | "r"
-  journal         | "Field journal" | "j"
-  guide           | "How to play"   | "?"
+// A command that `repeats` goes on for as long as its key is held.
+pub table Command | label: Str                     | keys: Str | repeats: Bool {
+  grass           | "Plant grass"                  | "1"       | false
+  clover          | "Plant clover"                 | "2"       | false
+  aloe            | "Plant aloe"                   | "3"       | false
+  lens            | "Use the lens"                 | "4"       | false
+  left            | "Aim left"                     | "left"    | true
+  right           | "Aim right"                    | "right"   | true
+  up              | "Aim up"                       | "up"      | true
+  down            | "Aim down"                     | "down"    | true
+  use_tool        | "Sow there, or pick an insect" | "s"       | false
+  pause           | "Pause"                        | "p"       | false
+  hurry           | "Fast forward"                 | "f"       | false
+  start_over      | "Start over"                   | "r"       | false
+  journal         | "Field journal"                | "j"       | false
+  guide           | "How to play"                  | "?"       | false
 }
 
 pub type Notes = journal | guide
@@ -25,7 +32,8 @@ pub live all = Command.all.map(id => shortcuts.Command { id, label: id.label, ke
 var listener = shortcuts.Listener()
 
 pub fn press(event: KeyEvent) {
-  if @listener.press(event, @all) is some(command) and not event.repeat { run(command) }
+  command = @listener.press(event, @all) else return
+  if command.repeats or not event.repeat { run(command) }
 }
 
 pub fn run(command: Command) {
@@ -34,6 +42,11 @@ pub fn run(command: Command) {
     :clover => hand.choose(:seeds(:clover))
     :aloe => hand.choose(:seeds(:aloe))
     :lens => hand.choose(:lens)
+    :left => hand.nudge(vec2(-1, 0))
+    :right => hand.nudge(vec2(1, 0))
+    :up => hand.nudge(vec2(0, -1))
+    :down => hand.nudge(vec2(0, 1))
+    :use_tool => hand.use_at_aim()
     :pause => game.toggle_pace(:paused)
     :hurry => game.toggle_pace(:fast)
     :start_over => ask_to_start_over()

@@ -6,7 +6,7 @@ import shading { Vec2, vec2 }
 import widgets/toasts
 import ./camera { Camera }
 import ./crops { Crop }
-import ./draw/reticle { Aim }
+import ./draw/reticle { Sights }
 import ./draw/scene
 import ./study { Study }
 import ./ticks
@@ -93,14 +93,19 @@ pub fn drag_camera(from: Vec2, to: Vec2, factor: F32) {
   @camera.drag(from, to, factor)
 }
 
+pub fn bring_into_view(place: Vec2) {
+  @is_following = false
+  @camera.bring_into_view(place)
+}
+
 pub fn zoom_by(factor: F32) {
   @is_following = false
   @camera.zoom_by(factor)
 }
 
-pub fn draw(canvas: HTMLCanvasElement, aim: Aim?) {
+pub fn draw(canvas: HTMLCanvasElement, sights: Sights?) {
   graphics.resize_to_display(canvas)
   @camera.resize(vec2(F32(canvas.client_width), F32(canvas.client_height)))
-  highlights = scene.Highlights { aim, insect_at: studied_place(), outbreak: @recalled_outbreak }
+  highlights = scene.Highlights { sights, insect_at: studied_place(), outbreak: @recalled_outbreak }
   scene.draw(canvas, @world, @camera, F32(@between), highlights)
 }

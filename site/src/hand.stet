@@ -1,8 +1,8 @@
-// What the player's pointer does to the field.
+// What the player's pointer and keys do to the field.
 import shading { Vec2, vec2 }
 import extra/gestures { Motion, Pointers }
 import ./crops { Crop }
-import ./draw/reticle { Aim }
+import ./draw/reticle { Aim, Sights }
 import ./game
 import ./stroke { Stroke }
 
@@ -22,10 +22,27 @@ pub fn choose(chosen: Tool) {
   if chosen != :lens { game.end_study() }
 }
 
-pub fn aim() -> Aim? {
-  :seeds(crop) = @tool else return none
+pub fn sights() -> Sights? {
   at = game.camera.place_under(try @hovered_pixel)
-  Aim { at, crop, has_leaves: game.world.pasture.in_basket > 0 }
+  match @tool {
+    :seeds(crop) => Sights.ring(Aim { at, crop, has_leaves: game.world.pasture.in_basket > 0 })
+    :lens => Sights.cross(at)
+  }
+}
+
+// The keys take up the aim from the pointer, or else from the middle of the window.
+fn aimed_pixel() -> Vec2 { @hovered_pixel else game.camera.middle() }
+
+// Moves the aim by one cell, in a direction on the screen.
+pub fn nudge(direction: Vec2) {
+  place = game.camera.place_beside(aimed_pixel(), direction)
+  game.bring_into_view(place)
+  @hovered_pixel = game.camera.pixel_of(place)
+}
+
+pub fn use_at_aim() {
+  @stroke = Stroke()
+  use_tool(aimed_pixel())
 }
 
 // Two fingers or another button move the camera. The last finger of a pinch plants nothing.
@@ -43,7 +60,7 @@ pub fn move(event: PointerEvent) {
 }
 
 pub fn lift(event: PointerEvent) {
-  if @pointers.lift(event) and not @is_panning { use_tool(event.x, event.y) }
+  if @pointers.lift(event) and not @is_panning { use_tool(pixel(event.x, event.y)) }
 }
 
 pub fn cancel(event: PointerEvent) { @pointers.cancel(event) }
@@ -58,12 +75,12 @@ fn pan(motion: Motion) {
 }
 
 fn sow_along(motion: Motion) {
-  use_tool(motion.x - motion.dx, motion.y - motion.dy)
-  use_tool(motion.x, motion.y)
+  use_tool(pixel(motion.x - motion.dx, motion.y - motion.dy))
+  use_tool(pixel(motion.x, motion.y))
 }
 
-fn use_tool(x: F64, y: F64) {
-  place = game.camera.place_under(pixel(x, y))
+fn use_tool(at_pixel: Vec2) {
+  place = game.camera.place_under(at_pixel)
   match @tool {
     :seeds(crop) => for patch in @stroke.extend(place, crop) { game.plant(crop, patch) }
     :lens => game.begin_study(place)

@@ -1,4 +1,4 @@
-// Rings that point things out: where the chosen crop would take, and who is under the lens.
+// Marks that show where the chosen crop would take, where the lens would pick, and who is under it.
 import gpu
 import graphics { RenderPass }
 import shading { Quad, Rgba, Vec2, abs, srgb, transparent }
@@ -11,7 +11,16 @@ const refused = srgb(0xff5a48)
 
 pub data Aim { at: Vec2, crop: Crop, has_leaves: Bool }
 
-pub fn draw(edit pass: RenderPass, stage: Stage, aim: Aim) {
+pub type Sights = ring(Aim) | cross(Vec2)
+
+pub fn draw(edit pass: RenderPass, stage: Stage, sights: Sights) {
+  match sights {
+    :ring(aim) => draw_ring(edit pass, stage, aim)
+    :cross(place) => draw_cross(edit pass, stage, place)
+  }
+}
+
+fn draw_ring(edit pass: RenderPass, stage: Stage, aim: Aim) {
   pass.draw_quads(
     gpu.Buffer.of([aim]),
     :premultiplied,
@@ -30,6 +39,18 @@ fn Aim.color_at(self, place: Vec2, stage: Stage) -> Rgba {
   paint(edit color, tint, coverage(outside, stage.blur) * 0.07)
   paint(edit color, tint, coverage(dash, stage.blur) * 0.8)
   color
+}
+
+fn draw_cross(edit pass: RenderPass, stage: Stage, place: Vec2) {
+  pass.draw_quads(
+    gpu.Buffer.of([place]),
+    :alpha,
+    center => stage.camera.turn_quad(Quad.square(center, 1.2)),
+    (pixel, center) => {
+      offset = stage.place_of(pixel) - center
+      welcome.with_alpha(coverage(min(abs(offset.x), abs(offset.y)) - stage.blur, stage.blur))
+    },
+  )
 }
 
 pub fn draw_halo(edit pass: RenderPass, stage: Stage, place: Vec2) {

@@ -10,12 +10,13 @@ import ./ground
 import ./locusts
 import ./plants
 import ./rain
-import ./reticle { Aim }
+import ./reticle { Sights }
 import ./scars
 import ./stage { Stage }
 
-// What the player is pointing at: where they'd plant, an insect, or an outbreak by its number.
-pub data Highlights { aim: Aim?, insect_at: Vec2?, outbreak: Int? }
+// What the player is pointing at: where they'd use their tool, an insect, or an outbreak by its
+// number.
+pub data Highlights { sights: Sights?, insect_at: Vec2?, outbreak: Int? }
 
 // `between` is how far the picture is from the last tick to the next, from 0 to 1.
 pub fn draw(
@@ -41,7 +42,7 @@ pub fn draw(
     locusts.draw(edit pass, stage, world.population.insects, world.traces.all, between)
     flashes.draw(edit pass, stage, world.traces.all)
     if stage.rain > 0 { rain.draw(edit pass, stage) }
-    if highlights.aim is some(aim) { reticle.draw(edit pass, stage, aim) }
+    if highlights.sights is some(sights) { reticle.draw(edit pass, stage, sights) }
     if highlights.insect_at is some(place) { reticle.draw_halo(edit pass, stage, place) }
   })
 }

@@ -108,6 +108,14 @@ test "planting under a band comes out of the basket, and changes no insect or sc
   }
 }
 
+test "grass that's sown as the last of an aloe is eaten comes up as grass" {
+  var world = World.provoked()
+  cell = field.cell_at(vec2(1, 1))
+  while world.pasture.leaves[cell] > 0 { world.step() }
+  world.plant(:grass, vec2(1, 1))
+  expect world.greenery.plants[cell].crop == :grass
+}
+
 test "careful planting wins the first season" {
   set_time_limit(2m)
   var world = World.without_wind()

@@ -116,6 +116,22 @@ test "grass that's sown as the last of an aloe is eaten comes up as grass" {
   expect world.greenery.plants[cell].crop == :grass
 }
 
+test "any crop shows at once on bare ground, whatever was eaten there and however lately" {
+  (eaten, sown) = (each(Crop.all), each(Crop.all))
+  var world = World { rng: random.new(1) }
+  world.plant(eaten, vec2(0, 0))
+  for cell in 0..world.pasture.leaves.size {
+    while world.pasture.leaves[cell] > 0 { _ = world.pasture.bite(cell) }
+  }
+
+  for _ in 0..each(0, 1, 10, 30) { world.step() }
+  world.plant(sown, vec2(0, 0))
+  expect world.pasture.standing() > 0
+  for cell, plant in world.greenery.plants {
+    if world.pasture.leaves[cell] > 0 { expect plant.crop == sown and plant.size > 0.3 }
+  }
+}
+
 test "careful planting wins the first season" {
   set_time_limit(2m)
   var world = World.without_wind()

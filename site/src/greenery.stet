@@ -14,9 +14,9 @@ pub fn Greenery.new() -> Greenery { Greenery { plants: List.filled(cell_count, P
 
 // Where two crops share a cell, the richer one shows. A seedling is large enough to see at once,
 // since it may be planted while the world is paused.
-pub fn Greenery.sprout(edit self, cell: Cell, crop: Crop) {
+pub fn Greenery.sprout(edit self, cell: Cell, crop: Crop, was_bare: Bool) {
   edit plant = @plants[cell]
-  if not plant.is_visible() or crop.richness > plant.crop.richness {
+  if was_bare or crop.richness > plant.crop.richness {
     plant = Plant { crop, size: 0.35 }
   }
 }

@@ -88,7 +88,10 @@ pub fn World.plant(edit self, crop: Crop, center: Vec2) {
 }
 
 fn World.sow(edit self, crop: Crop, center: Vec2) {
-  for cell in crop.plant(edit @pasture, center, @season.drought()) { @greenery.sprout(cell, crop) }
+  before = copy @pasture.leaves
+  for cell in crop.plant(edit @pasture, center, @season.drought()) {
+    @greenery.sprout(cell, crop, before[cell] == 0)
+  }
 }
 
 pub fn World.step(edit self) {

@@ -16,9 +16,7 @@ pub fn Greenery.new() -> Greenery { Greenery { plants: List.filled(cell_count, P
 // since it may be planted while the world is paused.
 pub fn Greenery.sprout(edit self, cell: Cell, crop: Crop, was_bare: Bool) {
   edit plant = @plants[cell]
-  if was_bare or crop.richness > plant.crop.richness {
-    plant = Plant { crop, size: 0.35 }
-  }
+  if was_bare or crop.richness > plant.crop.richness { plant = Plant { crop, size: 0.35 } }
 }
 
 pub fn Greenery.step(edit self, pasture: Pasture) {

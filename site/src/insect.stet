@@ -50,6 +50,12 @@ pub fn Insect.figure(self) -> Figure {
   }
 }
 
+pub spec fn Insect.cell(self) -> Cell { field.cell_at(@body.at) }
+
+pub spec fn Insect.has_fed_since(self, earlier: Insect) -> Bool {
+  0 < earlier.appetite.fullness < @appetite.fullness
+}
+
 // Lives for one tick. No other file has any other way to change an Insect.
 pub fn Insect.step(edit self, senses: Senses, edit pasture: Pasture, edit rng: Rng) {
   // Neither hunger, food, luck nor the temperament of its neighbors has any say in its temper.
@@ -61,6 +67,10 @@ pub fn Insect.step(edit self, senses: Senses, edit pasture: Pasture, edit rng: R
   claim pasture.is_grazed_from(old pasture, 1)
   claim every cell: Cell {
     cell == field.cell_at(old @body.at) or pasture.leaves[cell] == old pasture.leaves[cell]
+  }
+
+  claim if @has_fed_since(old self) {
+    pasture.leaves[(old self).cell()] < (old pasture).leaves[(old self).cell()]
   }
 
   claim if not (old @appetite).is_starved() {

@@ -4,6 +4,7 @@ import shading { Vec2 }
 import ./field
 import ./insect { Insect }
 import ./neighbors { Figure, Senses }
+import ./rules/grid { Cell }
 import ./rules/pasture { Pasture }
 import ./rules/temper { Temper }
 
@@ -75,6 +76,26 @@ pub spec fn Population.becomes(self, index: Int, later: Insect) -> Bool {
   later.id == @insects[index].id and later.temper == @next_temper(index)
 }
 
+// As these insects became the `later` ones, leaves went only from under them, and none grew fuller
+// unless its own cell lost a leaf.
+pub spec fn Population.has_grazed(
+  self,
+  later: Population,
+  before: Pasture,
+  after: Pasture,
+) -> Bool {
+  (every cell: Cell {
+    after.leaves[cell] == before.leaves[cell] or any was in @insects { was.cell() == cell }
+  })
+    and every was in @insects {
+      every insect in later.insects {
+        if insect.id == was.id and insect.has_fed_since(was) {
+          after.leaves[was.cell()] < before.leaves[was.cell()]
+        }
+      }
+    }
+}
+
 // Everyone senses first and then moves, so both sides of a touch feel it.
 pub fn Population.step(edit self, edit pasture: Pasture, edit rng: Rng) {
   claim @insects.size == old @insects.size
@@ -84,6 +105,7 @@ pub fn Population.step(edit self, edit pasture: Pasture, edit rng: Rng) {
   }
 
   claim @hatched == old @hatched and pasture.is_grazed_from(old pasture, @insects.size)
+  claim (old self).has_grazed(self, old pasture, pasture)
 
   senses = neighbors.sense_all(@figures())
   step_each(edit @insects, senses, edit pasture, edit rng)
@@ -98,8 +120,28 @@ fn step_each(edit insects: [Insect], senses: [Senses], edit pasture: Pasture, ed
   }
 
   claim pasture.is_grazed_from(old pasture, insects.size)
+  claim every cell: Cell {
+    pasture.leaves[cell] == old pasture.leaves[cell]
+      or any was in old insects { was.cell() == cell }
+  }
 
-  for index in 0..insects.size { insects[index].step(senses[index], edit pasture, edit rng) }
+  claim every k, was in old insects {
+    if insects[k].has_fed_since(was) {
+      pasture.leaves[was.cell()] < (old pasture).leaves[was.cell()]
+    }
+  }
+
+  for index in 0..insects.size {
+    invariant every cell: Cell { pasture.leaves[cell] <= old pasture.leaves[cell] }
+    invariant every k in 0..index {
+      was = (old insects)[k]
+      if insects[k].has_fed_since(was) {
+        pasture.leaves[was.cell()] < (old pasture).leaves[was.cell()]
+      }
+    }
+
+    insects[index].step(senses[index], edit pasture, edit rng)
+  }
 }
 
 // Takes out those who have starved, and returns them.

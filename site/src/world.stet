@@ -150,6 +150,7 @@ pub fn World.step(edit self) {
   // Food can't be written off as eaten: that takes a mouth for each leaf.
   claim @pasture.eaten - old @pasture.eaten <= old @population.insects.size
   claim if not old @is_wind_sowing { @pasture.planted == old @pasture.planted }
+  claim if not old @is_wind_sowing { before.has_grazed(@population, old @pasture, @pasture) }
 
   @tick += 1
   @season.step()
@@ -176,6 +177,7 @@ fn World.step_insects(edit self) {
 
   claim @population.hatched == earlier.hatched
   claim @pasture.is_grazed_from(old @pasture, earlier.insects.size)
+  claim earlier.has_grazed(@population, old @pasture, @pasture)
 
   before = @population.figures()
   @population.step(edit @pasture, edit @rng)

@@ -88,6 +88,8 @@ pub fn World.plant(edit self, crop: Crop, center: Vec2) {
 }
 
 fn World.sow(edit self, crop: Crop, center: Vec2) {
+  claim crop.is_sown(old @pasture, @pasture, center, @season.drought())
+
   before = copy @pasture.leaves
   for cell in crop.plant(edit @pasture, center, @season.drought()) {
     @greenery.sprout(cell, crop, before[cell] == 0)

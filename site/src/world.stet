@@ -204,6 +204,7 @@ fn World.change_season(edit self) {
   claim every was in earlier.insects { @population.has_id(was.id) or was.is_gregarious() }
   claim @population.hatched >= earlier.hatched
   claim @population.insects.size >= @season.climate().insects
+  claim @season.number == old @season.number + 1 and @season.tick == 0
   claim @population.marching() == 0 and not @history.has_outbreak()
 
   swarm = @population.remove_marchers()

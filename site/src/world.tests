@@ -95,6 +95,21 @@ test "an outbreak ends in the very tick that its swarm flies off" {
   expect world.history.outbreaks[0].ended == world.seconds()
 }
 
+test "two clumps that are far apart start an outbreak each" {
+  var world = World(1)
+  clumps = [vec2(-45, 0), vec2(45, 0)]
+  for clump in clumps { world.plant(:aloe, clump) }
+  world.run_for(30)
+  expect world.population.marching() == 115
+  expect world.history.outbreaks.map(outbreak => outbreak.ended) == [none, none]
+  for k, outbreak in world.history.outbreaks {
+    expect (outbreak.origin - clumps[k]).length() < 8
+    for cell in field.cells_within(clumps[1 - k], 30) {
+      expect world.history.footprints[k].footfalls[cell] == 0
+    }
+  }
+}
+
 test "planting under a band comes out of the basket, and changes no insect or scar" {
   before = World.provoked()
   place = before.population.insects.filter(insect => insect.is_gregarious())[0].body.at

@@ -1,4 +1,5 @@
 import shading { vec2 }
+import ./chronicle { Chronicle, Sighting }
 import ./field
 import ./rules/pasture { supply }
 
@@ -108,6 +109,21 @@ test "two clumps that are far apart start an outbreak each" {
       expect world.history.footprints[k].footfalls[cell] == 0
     }
   }
+}
+
+test "wherever the clumps are, the journal and the scars are as a plain model has them" {
+  set_time_limit(2m)
+  seed = each(1..=6)
+  var world = World(seed), model = Chronicle(), rng = random.new(seed)
+  for _ in 0..seed { world.plant(:aloe, field.random_place(edit rng)) }
+  for _ in 0..80 * ticks.per_second {
+    world.step()
+    marchers = world.population.insects.filter(insect => insect.is_gregarious())
+    model.tick(marchers.map(one => Sighting { id: one.id, at: one.body.at }), world.seconds())
+    expect world.history.outbreaks == model.outbreaks()
+  }
+
+  expect not model.outbreaks().is_empty() and model.has_the_ground_of(world.history)
 }
 
 test "planting under a band comes out of the basket, and changes no insect or scar" {

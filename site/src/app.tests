@@ -174,6 +174,39 @@ test "a rich clump turns them yellow, and they strip the ground around it" {
   expect count_near(tab, place, 4, color => color.r > 100) >= 30
 }
 
+test "each of two distant bands has its own marker, stripped ground and entry" {
+  set_time_limit(12m)
+  tab = open_field()
+  tab.press("p")
+  wait(400ms)
+  tab.click("Aloe")
+  (west, east) = (vec2(-45, 0), vec2(45, 0))
+  for clump in [west, east] { click_at(tab, clump) }
+  tab.press("p")
+  wait(30s)
+  tab.press("p")
+  expect tab.texts(css(".census .yellow dd")) == ["115"]
+  expect tab.texts(css(".marker.raging")) == ["1", "2"]
+
+  for (name, own, other) in [("Outbreak 1", west, east), ("Outbreak 2", east, west)] {
+    (marker, (x, y)) = (tab.bounding_box(name), viewer.pixel_of(own))
+    (across, down) = (marker.x + marker.width / 2 - x, marker.y + marker.height / 2 - y)
+    expect (across * across + down * down).sqrt() < 8 * 6
+
+    // Ground that isn't picked out is dimmed, and only the insects on it stay bright.
+    tab.hover(name)
+    draw_a_frame(tab)
+    expect count_near(tab, own, 4, color => color.is_raw_clay() and color.r > 100) >= 10
+    expect count_near(tab, other, 4, color => color.is_raw_clay() and color.r > 100) == 0
+  }
+
+  tab.click("Field journal")
+  expect tab.texts(css("dialog li")) == [
+    "In season 1, 60 marched at its height. It's still going.",
+    "In season 1, 55 marched at its height. It's still going.",
+  ]
+}
+
 test "the wind sows until the player plants" {
   set_time_limit(12m)
   tab = open_field()

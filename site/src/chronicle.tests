@@ -20,7 +20,10 @@ fn Chronicle.strays(self, marchers: [Sighting]) -> List<Sighting> {
 }
 
 pub fn Chronicle.tick(edit self, marchers: [Sighting], seconds: F32) {
-  for edit entry in @entries { entry.members.retain(id => marchers.any(one => one.id == id)) }
+  for edit entry in @entries {
+    entry.members.retain(id => marchers.any(one => one.id == id))
+  }
+
   @join(marchers)
   while @begin_one(@strays(marchers), seconds) {}
 

@@ -1,6 +1,7 @@
 // All of the living insects.
 import random { Rng }
 import shading { Vec2 }
+import ./bands { Marcher }
 import ./field
 import ./insect { Insect }
 import ./neighbors { Figure, Senses }
@@ -25,6 +26,20 @@ pub fn Population.figures(self) -> List<Figure> {
   claim result.count(figure => figure.is_gregarious) == @marching()
 
   @insects.map(insect => insect.figure())
+}
+
+pub fn Population.marchers(self) -> List<Marcher> {
+  // The claims about outbreaks and wear are in terms of this list, so it has to be truthful.
+  claim result.size == @marching() and bands.are_in_hatching_order(result)
+  claim every marcher in result {
+    any insect in @insects {
+      insect.is_gregarious() and insect.id == marcher.id and identical(insect.body.at, marcher.at)
+    }
+  }
+
+  @insects
+    .filter(insect => insect.is_gregarious())
+    .map(insect => Marcher { id: insect.id, at: insect.body.at, facing: insect.body.facing })
 }
 
 pub spec fn Population.has_id(self, id: Int) -> Bool {

@@ -1,6 +1,7 @@
 // The whole world, as one plain value. It knows nothing of the page or the GPU.
 import random { Rng }
 import shading { Vec2 }
+import ./bands
 import ./crops { Crop }
 import ./greenery { Greenery }
 import ./history { History }
@@ -133,15 +134,10 @@ pub fn World.step(edit self) {
       and every insect in @population.insects { not insect.is_gregarious() }
   }
 
-  // A cell is worn only by a marcher that stands in it. At the rain, those have since flown off.
-  claim if not does_rain { @history.is_worn_by(@population.figures(), old @history) }
-
-  // The journal agrees with the census.
-  claim if @history.has_outbreak() {
-    @population.marching() > 3
-  } else {
-    @population.marching() < 10
-  }
+  // The history has the same marchers as the census. At the rain, those have since flown off.
+  claim bands.are_the_same(@history.marchers, @population.marchers())
+  claim if @history.has_outbreak() { @population.marching() > 3 }
+  claim if not does_rain { @history.follows(old @history, @population.marchers()) }
 
   claim if does_rain {
     @season.number == old @season.number + 1 and @season.tick == 0 and @pasture.in_basket == 11_000
@@ -163,7 +159,7 @@ pub fn World.step(edit self) {
   @traces.step()
   @step_insects()
   @greenery.step(@pasture)
-  @history.record(@population.figures(), @seconds())
+  @history.record(@population.marchers(), @seconds())
   if @season.is_over() { @change_season() }
 }
 
@@ -205,7 +201,7 @@ fn World.change_season(edit self) {
   claim @population.hatched >= earlier.hatched
   claim @population.insects.size >= @season.climate().insects
   claim @season.number == old @season.number + 1 and @season.tick == 0
-  claim @population.marching() == 0 and not @history.has_outbreak()
+  claim @population.marching() == 0 and not @history.has_outbreak() and @history.marchers.is_empty()
 
   swarm = @population.remove_marchers()
   for insect in swarm { @traces.add(:flight, insect) }

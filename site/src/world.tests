@@ -111,6 +111,19 @@ test "two clumps that are far apart start an outbreak each" {
   }
 }
 
+test "left to the wind, the first season has three outbreaks, and the rain ends them all" {
+  set_time_limit(2m)
+  var world = World(1)
+  world.run_for(120)
+  beginnings: List<(F32, Vec2)> = [(47, vec2(45, -25)), (60, vec2(-28, -14)), (67, vec2(8, 18))]
+  expect world.history.outbreaks.size == 3
+  for k, outbreak in world.history.outbreaks {
+    (began, origin) = beginnings[k]
+    expect (outbreak.began - began).abs() < 1 and (outbreak.origin - origin).length() < 1.5
+    expect outbreak.ended == 120
+  }
+}
+
 test "wherever the clumps are, the journal and the scars are as a plain model has them" {
   set_time_limit(2m)
   seed = each(1..=6)

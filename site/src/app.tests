@@ -429,6 +429,33 @@ test "thinking better of starting over keeps the field" {
   expect tab.texts(css(".food dd"))[..2] == ["10,520", "480"]
 }
 
+// The clock, the census and the food.
+fn figures(tab: BrowserTab) -> List<Text> { tab.texts(css(".calendar p, .census dd, .food dd")) }
+
+test "the world waits behind the question, and after Cancel goes on at the pace that it had" {
+  set_time_limit(12m)
+  tab = open_field()
+  wait(400ms)
+  tab.press("3")
+  click_at(tab, riverbed)
+  tab.press("f")
+  wait(7.4s)
+  expect tab.texts(css(".marker.raging")) == ["1"]
+  expect tab.is_visible("Season 1 · The kind year · rain in 1:30")
+
+  tab.press("r")
+  before = figures(tab)
+  for _ in 0..30 {
+    wait(1s)
+    expect figures(tab) == before
+  }
+
+  tab.click("Cancel")
+  wait(2s)
+  expect tab.attribute("Fast forward", "aria-pressed") == "true"
+  expect tab.is_visible("Season 1 · The kind year · rain in 1:22")
+}
+
 test "the field outlasts the loss of the GPU" {
   set_time_limit(12m)
   tab = open_field()

@@ -456,6 +456,43 @@ test "the world waits behind the question, and after Cancel goes on at the pace 
   expect tab.is_visible("Season 1 · The kind year · rain in 1:22")
 }
 
+test "nothing changes behind any command's dialog, whatever the wind, the hand and the keys do" {
+  set_time_limit(12m)
+  is_dragging = each(false, true)
+  tab = open_field()
+  tab.press("f")
+  var dialogs = 0
+  for command in commands.Command.all {
+    if not tab.is_checked("Wind sows") { tab.click("Wind sows") }
+    tab.press("1")
+    wait(400ms)
+    point_at(tab, vec2(-30, 0))
+    tab.pointer_down()
+    if is_dragging { point_at(tab, vec2(-28, 0)) }
+    tab.press(command.keys)
+    if tab.count(css("dialog[open]")) == 0 {
+      tab.pointer_up()
+      continue
+    }
+
+    // The button has been held since before the dialog opened, so the field still hears of it.
+    dialogs += 1
+    before = figures(tab)
+    if is_dragging { tab.point_at(css("dialog"), 200, 100) }
+    tab.pointer_up()
+    for other in commands.Command.all { tab.press(other.keys) }
+    expect figures(tab) == before
+    wait(3s)
+    expect figures(tab) == before
+
+    tab.press("escape")
+    wait(1s)
+    expect figures(tab) != before
+  }
+
+  expect dialogs == 3
+}
+
 test "the field outlasts the loss of the GPU" {
   set_time_limit(12m)
   tab = open_field()

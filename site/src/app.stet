@@ -44,10 +44,17 @@ task play {
     now = await Window.next_frame()
 
     // A hidden tab gets no frames, so the gap is limited.
-    if commands.open_notes is none { game.advance(min(now - last_frame, 250.0) / 1000.0) }
+    if not commands.is_waiting { game.advance(min(now - last_frame, 250.0) / 1000.0) }
     last_frame = now
     game.draw(canvas, hand.sights())
   }
+}
+
+// A dialog stops new presses from reaching the field, but not one that's already held.
+task let_go_to_wait {
+  run while commands.is_waiting
+
+  hand.let_go()
 }
 
 view Page() {

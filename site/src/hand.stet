@@ -65,6 +65,9 @@ pub fn lift(event: PointerEvent) {
 
 pub fn cancel(event: PointerEvent) { @pointers.cancel(event) }
 
+// Whatever is held down does nothing more until it's pressed again.
+pub fn let_go() { @pointers = Pointers.new() }
+
 pub fn leave() { @hovered_pixel = none }
 
 pub fn turn_wheel(event: PointerEvent) { pan(gestures.wheel(event, always_zooms: true)) }

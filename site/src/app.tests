@@ -1,9 +1,9 @@
 import shading { Vec2, direction, vec2 }
-import test_tabs { BrowserTab, css, open_tab, wait }
+import test_tabs { BoundingBox, BrowserTab, css, open_tab, wait }
 import ./body { Body }
 import ./field
 import ./traces { Happening, Trace }
-import ./viewer { Twin, click_at, color_at, count_near, draw_a_frame, open_field, point_at }
+import ./viewer { Survey, Twin, click_at, color_at, count_near, draw_a_frame, open_field, point_at }
 import ./world { World }
 
 with test_tabs
@@ -518,6 +518,25 @@ test "on a phone the field stands on end, and a plant comes up under the finger"
   row = List.filled_by(20, k => tab.color_at(css("canvas"), 110 + F64(k), 560))
   expect row.count(color => color.g > color.r and color.b > color.r) > 8
   expect tab.bounding_boxes(css(".panel")).all(box => box.x >= 0 and box.x + box.width <= 390)
+}
+
+fn is_within(box: BoundingBox, width: Int, height: Int) -> Bool {
+  box.x >= 0
+    and box.y >= 0
+    and box.x + box.width <= F64(width)
+    and box.y + box.height <= F64(height)
+}
+
+test "on a small phone the panels leave the basin clear, and on a laptop it's 550 pixels high" {
+  set_time_limit(12m)
+  survey = Survey()
+  expect (survey.basin_in(1280, 720).height - 550).abs() < 0.5
+  for (width, height) in [(568, 320), (320, 568), (640, 360), (390, 800)] {
+    basin = survey.basin_in(width, height)
+    for panel in survey.tab.bounding_boxes(css(".panel, .advice")) {
+      expect not panel.overlaps(basin) and is_within(panel, width, height)
+    }
+  }
 }
 
 test "a jostled insect's hind legs turn orange, and a plant is gone once it's eaten" {

@@ -1,6 +1,7 @@
 // Helpers for the tests that open the page and look at its picture.
 import shading { Vec2, vec2 }
-import test_tabs { BrowserTab, css, open_blank_tab, wait }
+import test_tabs { BoundingBox, BrowserTab, css, open_blank_tab, wait }
+import ./field
 import ./world { World }
 
 // In a window of this size, a pace is exactly six pixels. The wind is stopped before it sows.
@@ -86,3 +87,30 @@ pub fn Twin.show_when(edit self, tab: BrowserTab, is_ready: fn(World) -> Bool) {
   wait(200ms * (replace(edit @frames_ahead, 0) - 2))
   draw_a_frame(tab)
 }
+
+// A paused field with two markers in it, from which a test can tell where the basin is drawn.
+pub type Survey { pub readonly tab: BrowserTab, origins: List<Vec2> }
+
+pub fn Survey.new() -> Survey {
+  tab = open_field()
+  tab.click("Wind sows")
+  var twin = Twin(true)
+  twin.show_when(tab, world => world.history.outbreaks.size == 2)
+  tab.press("p")
+  Survey { tab, origins: twin.world.history.outbreaks.map(outbreak => outbreak.origin) }
+}
+
+// Resizes the window, and returns the box around the basin.
+pub fn Survey.basin_in(self, width: Int, height: Int) -> BoundingBox {
+  @tab.resize(width, height)
+  wait(200ms)
+  pixels = @tab
+    .bounding_boxes(css(".marker"))
+    .map(box => vec2(F32(box.x + box.width / 2), F32(box.y + box.height / 2)))
+  scale = (pixels[1] - pixels[0]).length() / (@origins[1] - @origins[0]).length()
+  size = upright(field.size, height > width) * scale
+  corner = pixels[0] - upright(@origins[0], height > width) * scale - size / 2
+  BoundingBox { x: F64(corner.x), y: F64(corner.y), width: F64(size.x), height: F64(size.y) }
+}
+
+fn upright(v: Vec2, is_tall: Bool) -> Vec2 { if is_tall { vec2(v.y, v.x) } else { v } }

@@ -539,6 +539,59 @@ test "on a small phone the panels leave the basin clear, and on a laptop it's 55
   }
 }
 
+// These are on each side of every change in the layout.
+fn window_sizes() -> List<(Int, Int)> {
+  [320, 360, 419, 420, 567, 568, 700, 839, 840, 1099, 1100, 1920]
+    .flat_map(width => [320, 499, 500, 568, 900].map(height => (width, height)))
+    .filter(((width, height)) => max(width, height) >= 568)
+}
+
+test "in any window the basin just fits between the bars, which have all of their parts" {
+  set_time_limit(12m)
+  survey = Survey()
+  for (width, height) in window_sizes() {
+    basin = survey.basin_in(width, height)
+    panels = survey.tab.bounding_boxes(css(".panel, .advice"))
+    expect is_within(basin, width, height)
+    expect panels.all(panel => is_within(panel, width, height) and not panel.overlaps(basin))
+
+    // A basin that was a little larger would meet a bar or the sides of the window.
+    edges = panels.flat_map(panel => [panel.y, panel.y + panel.height])
+    meets_bars =
+      [basin.y, basin.y + basin.height].all(y => edges.any(edge => (edge - y).abs() < 18))
+    expect meets_bars or basin.width > F64(width) - 25
+
+    // There are nine buttons, a switch, eight figures with their names, and three lines of text.
+    parts = survey.tab.bounding_boxes(css(".bar :is(button, label, dt, dd, h1, p)"))
+    expect parts.size == 29
+    for part in parts {
+      expect is_within(part, width, height) and part.width > 20 and part.height > 10
+      expect parts.count(other => other.overlaps(part)) == 1
+    }
+  }
+}
+
+test "the advice has a backing, and the basin stays still when the advice changes" {
+  set_time_limit(12m)
+  survey = Survey()
+  tab = survey.tab
+  tab.click("Wind sows")
+  expect tab.has_text(css(".advice.panel"), "A band is recruiting. Feed it on wide grass")
+  under_long_advice = window_sizes().map(((width, height)) => survey.basin_in(width, height))
+
+  for key in "3 up up up up up".words() { tab.press(key) }
+  for direction in ["left", "down", "right"] {
+    for _ in 0..12 {
+      for key in [direction, direction, "s"] { tab.press(key) }
+    }
+  }
+
+  expect tab.has_text(css(".advice.panel"), "The basket is empty until the rain.")
+  for k, (width, height) in window_sizes() {
+    expect survey.basin_in(width, height) == under_long_advice[k]
+  }
+}
+
 test "a jostled insect's hind legs turn orange, and a plant is gone once it's eaten" {
   set_time_limit(12m)
   tab = open_field()

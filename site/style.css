@@ -13,21 +13,20 @@
 html, body { height: 100%; overflow: hidden; background: #38242a; }
 canvas { position: fixed; inset: 0; width: 100%; height: 100%; touch-action: none; cursor: crosshair; }
 
-/* The bars float over the field, and let the pointer through between their panels. */
+/* The bars float over the field, and let the pointer through between their panels. The camera fits
+   the basin to the clearing between them. */
+.overlay { position: fixed; inset: 0; display: flex; flex-direction: column; pointer-events: none; }
+.clearing { position: relative; flex: 1; margin-block: 5px; }
+
 .bar {
-  position: fixed;
-  inset-inline: 0;
   display: flex;
   flex-wrap: wrap;
   justify-content: space-between;
   gap: 6px;
   padding: 12px 16px;
   color: var(--paper);
-  pointer-events: none;
   user-select: none;
 }
-header.bar { top: 0; }
-footer.bar { bottom: 0; }
 
 .panel {
   margin: 0;
@@ -76,12 +75,13 @@ footer.bar { bottom: 0; }
 .calendar { display: block; padding-inline: 14px; }
 .calendar h1 { margin: 0; font-size: 20px; font-weight: 500; line-height: 1.25; }
 .calendar p { margin: 0; color: var(--faded); font-size: 12px; font-variant-numeric: tabular-nums; }
+.calendar span { white-space: nowrap; }
 
 .wind { display: flex; align-items: center; gap: 8px; padding-inline: 10px; font-size: 13px; }
 
-.zoom { position: fixed; right: 8px; bottom: 72px; width: 160px; }
+.zoom { position: absolute; right: 8px; bottom: -13px; width: 160px; pointer-events: auto; }
 
-.study { position: fixed; bottom: 78px; left: 16px; width: 290px; padding: 10px 14px; color: var(--green); }
+.study { position: absolute; bottom: -7px; left: 16px; width: 290px; padding: 10px 14px; color: var(--green); }
 .study.yellow { color: var(--yellow); }
 .study header { display: flex; justify-content: space-between; }
 .study h2 { margin: 0; color: inherit; font-size: 18px; }
@@ -91,11 +91,13 @@ footer.bar { bottom: 0; }
 .advice {
   flex: 1 1 0;
   align-self: center;
-  margin: 0;
+  align-content: center;
+  max-width: max-content;
+  margin-inline: auto;
+  padding-inline: 14px;
   font-size: 15px;
   line-height: 1.25;
   text-align: center;
-  text-shadow: 0 1px 3px #000, 0 0 12px #000;
   text-wrap: balance;
 }
 
@@ -106,25 +108,46 @@ footer.bar { bottom: 0; }
 
 /* On a narrow screen, the advice gets a line of its own and the tools lose their captions. */
 @media (width < 1100px) {
-  .advice { flex-basis: 100%; order: 1; font-size: 13px; }
+  .advice { flex-basis: 100%; order: 1; max-width: none; padding: 3px 6px; font-size: 13px; line-height: 16px; }
   .tools small { display: none; }
   .toasts { --toasts-inset: 104px 8px auto auto; }
   .figures div { min-width: 66px; }
 }
 
+/* On a phone, the bars are as thin as they can be. Each row has room for the longest that its text
+   gets, since the basin would move if a bar changed its height. */
 @media (width < 840px) or (height < 500px) {
-  .bar { gap: 4px; padding: 6px; }
-  .bar .panel { flex-grow: 1; justify-content: space-around; padding-block: 3px; }
-  .calendar { padding-inline: 8px; }
-  .calendar h1 { font-size: 15px; }
-  .calendar p { font-size: 10px; }
+  .bar { gap: 3px; padding: 4px 4px 0; }
+  footer.bar { padding: 0 4px 4px; }
+  .bar .panel { flex-grow: 1; justify-content: space-around; padding: 2px 3px; border-radius: 10px; }
+  .bar .calendar { flex-basis: 214px; align-content: center; padding-inline: 6px; }
+  .calendar h1 { font-size: 14px; line-height: 16px; }
+  .calendar p { font-size: 10px; line-height: 12px; }
+  .bar .advice { flex-grow: 4; max-width: none; font-size: 12px; line-height: 14px; }
+  .tools { gap: 0; }
   .tools button { height: 34px; min-height: 0; gap: 3px; padding-inline: 5px; font-size: 13px; }
   .tools svg { width: 16px; height: 16px; }
   .controls button { width: 26px; min-width: 0; }
-  .wind { gap: 4px; padding-inline: 2px; font-size: 11px; }
-  .figures div { min-width: 58px; }
+  .wind { gap: 4px; padding-inline: 2px; font-size: 11px; line-height: 1.15; }
+  .bar .figures { flex-basis: 196px; }
+  .bar .food { flex-basis: 230px; }
+  .figures div { flex: auto; min-width: 0; padding-inline: 2px; }
+  .figures div::before { left: -4px; font-size: 12px; }
   .figures dt { font-size: 10px; }
-  .figures dd { font-size: 15px; }
-  .study { bottom: 94px; left: 6px; width: 230px; }
-  .zoom { right: 0; bottom: 86px; }
+  .figures dd { font-size: 14px; }
+  footer.bar .tools { flex-basis: 312px; }
+  .study { bottom: 0; left: 4px; width: 230px; }
+  .zoom { right: -4px; bottom: -8px; }
+  .zoom > * { flex-direction: column; }
+}
+
+@media (height < 500px) {
+  .toasts { --toasts-inset: 60px 8px auto auto; }
+}
+
+/* Held upright, a small phone has room for the season or the advice only on two lines. */
+@media (width < 390px) {
+  .bar .calendar { flex-basis: 160px; min-height: 44px; }
+  .advice { min-height: 32px; }
+  .toasts { --toasts-inset: 128px 8px auto auto; }
 }

@@ -1,9 +1,11 @@
 // The page: it finds a GPU, runs the game on each frame, and lays out the controls.
 import browser
 import gpu
+import page
 import widgets/dialog { ConfirmDialog }
 import widgets/toasts { ToastList }
 import widgets/tooltips { Tooltips }
+import ./camera { Clearing }
 import ./commands
 import ./game
 import ./hand
@@ -46,8 +48,14 @@ task play {
     // A hidden tab gets no frames, so the gap is limited.
     if not commands.is_waiting { game.advance(min(now - last_frame, 250.0) / 1000.0) }
     last_frame = now
-    game.draw(canvas, hand.sights())
+    game.draw(canvas, measure_clearing(), hand.sights())
   }
+}
+
+// The bars' heights depend on the window and the fonts, so only the layout knows what they leave.
+fn measure_clearing() -> Clearing {
+  box = page.rect(".clearing") else panic("the page always has a clearing")
+  Clearing { top: F32(box.y), height: F32(box.height) }
 }
 
 // A dialog stops new presses from reaching the field, but not one that's already held.
@@ -61,10 +69,11 @@ view Page() {
   <main class="dark" on.keydown={commands.press(event)}>
     <Field/>
     <OutbreakMarkers/>
-    <header class="bar"><Calendar/><Controls/><Advice/><Census/></header>
-    <ZoomButtons/>
-    <StudyCard/>
-    <footer class="bar"><Tools/><FoodAccounts/></footer>
+    <div class="overlay">
+      <header class="bar"><Calendar/><Controls/><Advice/><Census/></header>
+      <div class="clearing"><ZoomButtons/><StudyCard/></div>
+      <footer class="bar"><Tools/><FoodAccounts/></footer>
+    </div>
     if commands.open_notes == :journal { <Journal on.close={commands.close_notes()}/> }
     if commands.open_notes == :guide { <Guide on.close={commands.close_notes()}/> }
     <ConfirmDialog/>

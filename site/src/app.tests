@@ -310,10 +310,10 @@ test "a pinch zooms in on the field, and plants nothing" {
   click_at(tab, vec2(0, 0))
 
   canvas = css("canvas")
-  tab.finger_down(canvas, 414, 330, finger: 1)
-  tab.finger_down(canvas, 474, 330, finger: 2)
-  tab.finger_move(canvas, 264, 330, finger: 1)
-  tab.finger_move(canvas, 624, 330, finger: 2)
+  tab.finger_down(canvas, 414, 358, finger: 1)
+  tab.finger_down(canvas, 474, 358, finger: 2)
+  tab.finger_move(canvas, 264, 358, finger: 1)
+  tab.finger_move(canvas, 624, 358, finger: 2)
   tab.finger_up(finger: 1)
   tab.finger_up(finger: 2)
   wait(1s)
@@ -541,7 +541,7 @@ test "on a small phone the panels leave the basin clear, and on a laptop it's 55
 
 // These are on each side of every change in the layout.
 fn window_sizes() -> List<(Int, Int)> {
-  [320, 360, 419, 420, 567, 568, 700, 839, 840, 1099, 1100, 1920]
+  [320, 360, 389, 390, 567, 568, 700, 839, 840, 1099, 1100, 1920]
     .flat_map(width => [320, 499, 500, 568, 900].map(height => (width, height)))
     .filter(((width, height)) => max(width, height) >= 568)
 }

@@ -2,21 +2,29 @@
 import shading { Camera2d, Quad, Vec2, clamp, mix, vec2 }
 import ./field
 
-// This many pixels are left free for the bars above and below the field.
-const margins = vec2(24, 170)
+// This many pixels are left free on each side of the field.
+const side_margin: F32 = 12
 
 pub const closest_zoom: F32 = 6
 
-// `window` is in CSS pixels, and `center` is a place in the field. A zoom of 1 shows all of it.
+// The strip of the window that's between the top and bottom bars.
+pub data Clearing { top: F32, height: F32 }
+
+// `window` and `clearing` are in CSS pixels, and `center` is the place in the field that's in the
+// middle of the clearing. At a zoom of 1, all of the field just fits in there.
 pub type Camera {
   window: Vec2 = vec2(1440, 900),
+  clearing: Clearing = Clearing { top: 85, height: 730 },
   center: Vec2 = Vec2.zero(),
   pub readonly zoom: F32 = 1,
 }
 
 pub fn Camera.new() -> Camera { Camera {} }
 
-pub fn Camera.resize(edit self, window: Vec2) { @window = window.max(vec2(1, 1)) }
+pub fn Camera.resize(edit self, window: Vec2, clearing: Clearing) {
+  @window = window.max(vec2(1, 1))
+  @clearing = clearing
+}
 
 // A tall window shows the field stood on end. Swapping x and y does that and is its own inverse,
 // and it keeps the sun at the top left.
@@ -29,13 +37,15 @@ pub fn Camera.turn_quad(self, quad: Quad) -> Quad {
 }
 
 pub fn Camera.pixels_per_pace(self) -> F32 {
-  fit = (@window - margins).max(@window * 0.7) / @turn(field.size)
+  // In a window that's smaller than any phone's, the bars may leave no room at all.
+  room = vec2(@window.x - side_margin * 2, @clearing.height).max(@window * 0.3)
+  fit = room / @turn(field.size)
   min(fit.x, fit.y) * @zoom
 }
 
 pub fn Camera.frame(self) -> Camera2d {
-  size = @window / @pixels_per_pace()
-  Camera2d { top_left: @turn(@center) - size / 2, size }
+  scale = @pixels_per_pace()
+  Camera2d { top_left: @turn(@center) - @middle() / scale, size: @window / scale }
 }
 
 pub fn Camera.place_under(self, pixel: Vec2) -> Vec2 {
@@ -46,7 +56,7 @@ pub fn Camera.pixel_of(self, place: Vec2) -> Vec2 {
   (@turn(place) - @frame().top_left) * @pixels_per_pace()
 }
 
-pub fn Camera.middle(self) -> Vec2 { @window / 2 }
+pub fn Camera.middle(self) -> Vec2 { vec2(@window.x / 2, @clearing.top + @clearing.height / 2) }
 
 // The place that's one cell from a pixel, in a direction on the screen. It stops at the field's
 // edge.

@@ -1,12 +1,22 @@
 test "the field fits a wide window, and stands on end in a tall one" {
   var camera = Camera()
-  camera.resize(vec2(1464, 1000))
+  camera.resize(vec2(1464, 1000), Clearing { top: 85, height: 830 })
   expect camera.pixel_of(vec2(72, -10)) == vec2(1452, 400)
   expect camera.place_under(vec2(732, 600)) == vec2(0, 10)
 
-  camera.resize(vec2(424, 1000))
+  camera.resize(vec2(424, 1000), Clearing { top: 85, height: 830 })
   expect (camera.pixel_of(vec2(72, -10)) - vec2(162, 860)).length() < 0.01
   expect (camera.place_under(vec2(162, 860)) - vec2(72, -10)).length() < 0.01
+}
+
+test "the field fills the clearing, wherever that is, and isn't lost when there's none" {
+  var camera = Camera()
+  camera.resize(vec2(568, 320), Clearing { top: 100, height: 160 })
+  expect camera.pixel_of(vec2(-72, -40)) == vec2(140, 100)
+  expect camera.pixel_of(vec2(72, 40)) == vec2(428, 260)
+
+  camera.resize(vec2(200, 150), Clearing { top: 120, height: 0 })
+  expect camera.pixels_per_pace() > 0.5
 }
 
 test "a zoom keeps the same place under the pointer, and zooming out shows the whole field again" {
@@ -24,7 +34,8 @@ test "a zoom keeps the same place under the pointer, and zooming out shows the w
 
 test "the keys take the aim to each edge, and keep it in view" {
   var camera = Camera()
-  camera.resize(each(vec2(1440, 900), vec2(390, 800), vec2(740, 360)))
+  window = each(vec2(1440, 900), vec2(390, 800), vec2(740, 360))
+  camera.resize(window, Clearing { top: 70, height: window.y - 120 })
   camera.zoom_by(F32(each(1..=6)))
   direction = each(vec2(1, 0), vec2(-1, 0), vec2(0, 1), vec2(0, -1))
 

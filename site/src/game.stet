@@ -4,7 +4,7 @@ import browser
 import graphics
 import shading { Vec2, vec2 }
 import widgets/toasts
-import ./camera { Camera }
+import ./camera { Camera, Clearing }
 import ./crops { Crop }
 import ./draw/reticle { Sights }
 import ./draw/scene
@@ -103,9 +103,9 @@ pub fn zoom_by(factor: F32) {
   @camera.zoom_by(factor)
 }
 
-pub fn draw(canvas: HTMLCanvasElement, sights: Sights?) {
+pub fn draw(canvas: HTMLCanvasElement, clearing: Clearing, sights: Sights?) {
   graphics.resize_to_display(canvas)
-  @camera.resize(vec2(F32(canvas.client_width), F32(canvas.client_height)))
+  @camera.resize(vec2(F32(canvas.client_width), F32(canvas.client_height)), clearing)
   highlights = scene.Highlights { sights, insect_at: studied_place(), outbreak: @recalled_outbreak }
   scene.draw(canvas, @world, @camera, F32(@between), highlights)
 }

@@ -30,7 +30,7 @@ pub fn sights() -> Sights? {
   }
 }
 
-// The keys take up the aim from the pointer, or else from the middle of the window.
+// The keys take up the aim from the pointer, or else from the middle of the view.
 fn aimed_pixel() -> Vec2 { @hovered_pixel else game.camera.middle() }
 
 // Moves the aim by one cell, in a direction on the screen.

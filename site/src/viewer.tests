@@ -8,7 +8,7 @@ import ./world { World }
 pub fn open_field() -> BrowserTab {
   tab = open_blank_tab()
   tab.add_gpu()
-  tab.resize(888, 660)
+  tab.resize(888, 688)
   tab.set_frame_rate(5)
   tab.set_gpu_drawing(false)
   tab.visit("/")
@@ -16,7 +16,7 @@ pub fn open_field() -> BrowserTab {
   tab
 }
 
-pub fn pixel_of(place: Vec2) -> (F64, F64) { (444 + F64(place.x) * 6, 330 + F64(place.y) * 6) }
+pub fn pixel_of(place: Vec2) -> (F64, F64) { (444 + F64(place.x) * 6, 358 + F64(place.y) * 6) }
 
 // The test's GPU is slow, so it draws only when there's something to look at.
 pub fn draw_a_frame(tab: BrowserTab) {
@@ -104,8 +104,7 @@ pub fn Survey.new() -> Survey {
 pub fn Survey.basin_in(self, width: Int, height: Int) -> BoundingBox {
   @tab.resize(width, height)
   wait(200ms)
-  pixels = @tab
-    .bounding_boxes(css(".marker"))
+  pixels = @tab.bounding_boxes(css(".marker"))
     .map(box => vec2(F32(box.x + box.width / 2), F32(box.y + box.height / 2)))
   scale = (pixels[1] - pixels[0]).length() / (@origins[1] - @origins[0]).length()
   size = upright(field.size, height > width) * scale
@@ -113,4 +112,6 @@ pub fn Survey.basin_in(self, width: Int, height: Int) -> BoundingBox {
   BoundingBox { x: F64(corner.x), y: F64(corner.y), width: F64(size.x), height: F64(size.y) }
 }
 
-fn upright(v: Vec2, is_tall: Bool) -> Vec2 { if is_tall { vec2(v.y, v.x) } else { v } }
+fn upright(v: Vec2, is_tall: Bool) -> Vec2 {
+  if is_tall { vec2(v.y, v.x) } else { v }
+}

@@ -9,14 +9,17 @@ pub view Calendar() {
 
   <hgroup class="panel calendar">
     <h1>"When Grasshoppers Touch"</h1>
-    <p>"Season {@number} · {@climate.title} · rain in {@left / 60}:{(@left % 60).zero_pad(2)}"</p>
+    <p>
+      "Season {@number} · {@climate.title} · "
+      <span>"rain in {@left / 60}:{(@left % 60).zero_pad(2)}"</span>
+    </p>
   </hgroup>
 }
 
 pub view Advice() {
   live line: Text = advice.for_world(game.world)
 
-  <p class="advice">{@line}</p>
+  <p class="panel advice">{@line}</p>
 }
 
 pub view Census() {

@@ -9,17 +9,17 @@ fn World.run_for(edit self, seconds: Int) {
   for _ in 0..seconds * ticks.per_second { @step() }
 }
 
-// Plays as a careful person might, with up to two patches of grass a second on the barest ground.
-fn World.tend_for(edit self, seconds: Int, keep_standing: Int) {
+// Plays as a careful person might, with up to two patches a second on the barest ground.
+fn World.tend_for(edit self, seconds: Int, keep_standing: Int, crop: Crop = :grass) {
   var rng = random.new(7)
   for tick in 0..seconds * ticks.per_second {
     @step()
     if tick % 15 != 0 or @pasture.standing() > keep_standing { continue }
     barest = List
       .filled_by(12, _ => field.random_place(edit rng))
-      .filter(place => Crop.grass.grows_at(place, @season.drought()))
+      .filter(place => crop.grows_at(place, @season.drought()))
       .min_by(place => field.cells_within(place, 11).sum(cell => @pasture.leaves[cell]))
-    if barest is some(place) { @plant(:grass, place) }
+    if barest is some(place) { @plant(crop, place) }
   }
 }
 
@@ -181,6 +181,20 @@ test "careful planting wins the first season" {
   var world = World.without_wind()
   world.tend_for(120, 2600)
   expect world.reports[0].percent_green() >= 95
+}
+
+test "careful planting of clover wins the long drought" {
+  set_time_limit(10m)
+  var world = World(5)
+  world.set_wind(false)
+  world.tend_for(4 * 120, 2600, crop: :clover)
+  drought = world.reports[3]
+  expect drought.title == "The long drought"
+    and drought.green + drought.swarmed + drought.starved == 420
+  expect drought.green >= 315
+  expect ["A good season", "A perfect peace"].any(
+    verdict => drought.headline().starts_with(verdict)
+  )
 }
 
 test "left to the wind, a swarm forms and flies off, and the next season starts afresh" {

@@ -429,6 +429,29 @@ test "thinking better of starting over keeps the field" {
   expect tab.texts(css(".food dd"))[..2] == ["10,520", "480"]
 }
 
+test "when the four years come round again, the field still has its history" {
+  set_time_limit(12m)
+  tab = open_field()
+  wait(400ms)
+  tab.press("3")
+  place = vec2(-36, -12)
+  click_at(tab, place)
+  tab.press("f")
+  wait(122s)
+  tab.press("p")
+  expect tab.has_text(css(".calendar p"), "Season 5 · The kind year")
+  expect tab.texts(css(".food dd")) == ["11,000", "480", "0", "480"]
+
+  // Its ground stays bright while the rest is dimmed.
+  tab.hover("Outbreak 1")
+  draw_a_frame(tab)
+  expect count_near(tab, place, 4, color => color.r > 90) >= 30
+  expect count_near(tab, place * -1, 4, color => color.r > 90) < 5
+
+  tab.click("Field journal")
+  expect tab.texts(css("tbody tr > :first-child")) == ["1", "2", "3", "4"]
+}
+
 // The clock, the census and the food.
 fn figures(tab: BrowserTab) -> List<Text> { tab.texts(css(".calendar p, .census dd, .food dd")) }
 

@@ -7,6 +7,7 @@ import widgets/toasts { ToastList }
 import widgets/tooltips { Tooltips }
 import ./camera { Clearing }
 import ./commands
+import ./current
 import ./game
 import ./hand
 import ./panels/census { Advice, Calendar, Census }
@@ -19,8 +20,8 @@ import ./panels/toolbar { FoodAccounts, Tools }
 import ./world { World }
 
 // The world's claims can't see it being swapped for a new one, which only the player may ask for.
-claim never uses World.new except [game.first_world, game.start_over]
-claim before game.start_over() { dialog.confirm returned true }
+claim never uses World.new except [current.first_world, current.start_over]
+claim before current.start_over() { dialog.confirm returned true }
 
 var screen: HTMLCanvasElement? = none
 var has_gpu: Bool? = none

@@ -1,16 +1,15 @@
-// The page's state: the world, and how it's being watched. It's all kept on the CPU, so it
+// How the current world is being run and watched. Like the world, it's all kept on the CPU, so it
 // outlasts the loss of a GPU.
 import browser
 import graphics
 import shading { Vec2, vec2 }
 import widgets/toasts
 import ./camera { Camera, Clearing }
-import ./crops { Crop }
+import ./current
 import ./draw/reticle { Sights }
 import ./draw/scene
 import ./study { Study }
 import ./ticks
-import ./world { World }
 
 const lens_zoom: F32 = 3.5
 
@@ -20,7 +19,6 @@ pub table Pace | rate: F64 {
   fast         | 4
 }
 
-pub var world = first_world()
 pub var pace = Pace.steady
 pub var camera = Camera()
 pub var study: Study? = none
@@ -31,9 +29,6 @@ var is_following = false
 
 // The part of a tick that has passed since the last whole one.
 var between = 0.0
-
-// This has a name so that the claim in app.stet can allow it. It's only for opening the page.
-fn first_world() -> World { World(1) }
 
 pub fn advance(seconds: F64) {
   @between += seconds * @pace.rate * F64(ticks.per_second)
@@ -48,10 +43,10 @@ pub fn advance(seconds: F64) {
 }
 
 fn step() {
-  seasons_done = @world.reports.size
-  @world.step()
-  if edit @study is some(notes) { notes.step(@world.population.insects) }
-  if @world.reports.get(seasons_done) is some(report) {
+  seasons_done = current.world.reports.size
+  current.step()
+  if edit @study is some(notes) { notes.step(current.world.population.insects) }
+  if current.world.reports.get(seasons_done) is some(report) {
     toasts.show(report.headline(), duration: 10s)
   }
 }
@@ -60,10 +55,8 @@ pub fn toggle_pace(chosen: Pace) {
   @pace = if @pace == chosen { :steady } else { chosen }
 }
 
-// Someone who starts over means to play, so the whole basket is theirs.
 pub fn start_over() {
-  @world = World(Random.below(1_000_000))
-  @world.set_wind(false)
+  current.start_over()
   @recalled_outbreak = none
   end_study()
 }
@@ -74,17 +67,13 @@ fn studied_place() -> Vec2? {
 }
 
 pub fn begin_study(place: Vec2) {
-  @study = Study.of_nearest(@world.population.insects, place)
+  @study = Study.of_nearest(current.world.population.insects, place)
   @is_following = true
 }
 
 pub fn end_study() {
   if @study.take() is not none { zoom_by(0) }
 }
-
-pub fn plant(crop: Crop, place: Vec2) { @world.plant(crop, place) }
-
-pub fn toggle_wind() { @world.set_wind(not @world.is_wind_sowing) }
 
 pub fn recall(outbreak: Int?) { @recalled_outbreak = outbreak }
 
@@ -107,5 +96,5 @@ pub fn draw(canvas: HTMLCanvasElement, clearing: Clearing, sights: Sights?) {
   graphics.resize_to_display(canvas)
   @camera.resize(vec2(F32(canvas.client_width), F32(canvas.client_height)), clearing)
   highlights = scene.Highlights { sights, insect_at: studied_place(), outbreak: @recalled_outbreak }
-  scene.draw(canvas, @world, @camera, F32(@between), highlights)
+  scene.draw(canvas, current.world, @camera, F32(@between), highlights)
 }

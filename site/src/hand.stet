@@ -2,6 +2,7 @@
 import shading { Vec2, vec2 }
 import extra/gestures { Motion, Pointers }
 import ./crops { Crop }
+import ./current
 import ./draw/reticle { Aim, Sights }
 import ./game
 import ./stroke { Stroke }
@@ -25,7 +26,7 @@ pub fn choose(chosen: Tool) {
 pub fn sights() -> Sights? {
   at = game.camera.place_under(try @hovered_pixel)
   match @tool {
-    :seeds(crop) => Sights.ring(Aim { at, crop, has_leaves: game.world.pasture.in_basket > 0 })
+    :seeds(crop) => Sights.ring(Aim { at, crop, has_leaves: current.world.pasture.in_basket > 0 })
     :lens => Sights.cross(at)
   }
 }
@@ -85,7 +86,7 @@ fn sow_along(motion: Motion) {
 fn use_tool(at_pixel: Vec2) {
   place = game.camera.place_under(at_pixel)
   match @tool {
-    :seeds(crop) => for patch in @stroke.extend(place, crop) { game.plant(crop, patch) }
+    :seeds(crop) => for patch in @stroke.extend(place, crop) { current.plant(crop, patch) }
     :lens => game.begin_study(place)
   }
 }

@@ -29,10 +29,8 @@ pub type World {
   // No more is ever planted than one basket for each season.
   claim @pasture.planted + @pasture.in_basket <= 11_000 * @season.number
 
-  // The accounts are never started afresh, and a leaf that was standing is either there or eaten.
-  claim every pub method {
-    @pasture.planted >= old @pasture.planted and @pasture.eaten >= old @pasture.eaten
-  }
+  // Not even a new season wipes the ground clean, or starts the journal or the accounts afresh.
+  claim every pub method { @carries_on_from(old self) }
 
   // Until the rain, the basket loses just what's planted.
   claim every pub method {
@@ -48,8 +46,7 @@ pub type World {
       and every cell: Cell { @pasture.leaves[cell] >= old @pasture.leaves[cell] }
   }
 
-  // Not even a new season wipes the ground clean, or an outbreak from the journal.
-  claim every pub method { @history.keeps_all_of(old @history) }
+  // Only time writes the history.
   claim every pub method except [step] { identical(@history, old @history) }
 
   // Nothing that a player does reaches an insect, except through the food.
@@ -57,6 +54,16 @@ pub type World {
 
   // Only the player starts or stops the wind.
   claim every pub method except [plant, set_wind] { @is_wind_sowing == old @is_wind_sowing }
+
+// The scars, the journal and the accounts are all still there, and no time has been lost.
+pub spec fn World.carries_on_from(self, earlier: World) -> Bool {
+  @history.keeps_all_of(earlier.history)
+    and @reports.size >= earlier.reports.size
+    and (every k, report in earlier.reports { @reports[k] == report })
+    and @pasture.planted >= earlier.pasture.planted
+    and @pasture.eaten >= earlier.pasture.eaten
+    and @tick >= earlier.tick
+}
 
 // The rain comes in the last tick of a season's two minutes.
 spec fn World.is_rain_due(self) -> Bool { @season.tick + 1 >= 120 * 30 }
@@ -160,6 +167,8 @@ pub fn World.step(edit self) {
   @step_insects()
   @greenery.step(@pasture)
   @history.record(@population.marchers(), @seconds())
+  prove @season.is_over() == does_rain
+  prove @carries_on_from(old self)
   if @season.is_over() { @change_season() }
 }
 
@@ -201,6 +210,7 @@ fn World.change_season(edit self) {
   claim @population.hatched >= earlier.hatched
   claim @population.insects.size >= @season.climate().insects
   claim @season.number == old @season.number + 1 and @season.tick == 0
+  claim @pasture.in_basket == 11_000 and @carries_on_from(old self)
   claim @population.marching() == 0 and not @history.has_outbreak() and @history.marchers.is_empty()
 
   swarm = @population.remove_marchers()

@@ -1,11 +1,11 @@
 // The bar along the top: the season, and how the insects are faring.
 import ../advice
-import ../game
+import ../current
 
 pub view Calendar() {
-  live number = game.world.season.number
-  live climate = game.world.season.climate()
-  live left = game.world.season.seconds_left()
+  live number = current.world.season.number
+  live climate = current.world.season.climate()
+  live left = current.world.season.seconds_left()
 
   <hgroup class="panel calendar">
     <h1>"When Grasshoppers Touch"</h1>
@@ -17,16 +17,16 @@ pub view Calendar() {
 }
 
 pub view Advice() {
-  live line: Text = advice.for_world(game.world)
+  live line: Text = advice.for_world(current.world)
 
   <p class="panel advice">{@line}</p>
 }
 
 pub view Census() {
-  live marching = game.world.population.marching()
-  live green = game.world.population.insects.size - @marching
-  live famished = game.world.population.famished()
-  live starved = game.world.starved_this_season
+  live marching = current.world.population.marching()
+  live green = current.world.population.insects.size - @marching
+  live famished = current.world.population.famished()
+  live starved = current.world.starved_this_season
 
   <dl class="panel figures census" aria-label="Insects">
     <div class="green"><dt>"Solitary"</dt><dd>"{@green}"</dd></div>

@@ -1,13 +1,13 @@
 // The field journal: how each season ended, and every outbreak so far.
 import extra/data_table { Table, column }
 import widgets/dialog { Dialog }
-import ../game
+import ../current
 import ../history { Outbreak }
 import ../season { Report, length_in_seconds }
 
 pub view Journal(on.close) {
-  live reports = game.world.reports
-  live outbreaks = game.world.history.outbreaks
+  live reports = current.world.reports
+  live outbreaks = current.world.history.outbreaks
 
   <Dialog class="notes" aria-label="Field journal" on.close={on.close()}>
     <h2>"Field journal"</h2>

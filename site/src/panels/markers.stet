@@ -1,9 +1,10 @@
 // A numbered marker stands where each outbreak began. Pointing at one, or giving it the focus,
 // picks out the ground that its outbreak stripped.
+import ../current
 import ../game
 
 pub view OutbreakMarkers() {
-  live outbreaks = game.world.history.outbreaks
+  live outbreaks = current.world.history.outbreaks
 
   for outbreak in @outbreaks {
     pixel = game.camera.pixel_of(outbreak.origin)

@@ -1,7 +1,7 @@
 // The bar along the bottom: what to plant, and where the food has gone.
 import icons { Icon }
 import ../crops { Crop }
-import ../game
+import ../current
 import ../hand
 
 pub view Tools() {
@@ -36,8 +36,8 @@ pub view Tools() {
       <input
         type="checkbox"
         role="switch"
-        checked={game.world.is_wind_sowing}
-        on.change={game.toggle_wind()}
+        checked={current.world.is_wind_sowing}
+        on.change={current.toggle_wind()}
       />
       "Wind sows"
     </label>
@@ -57,10 +57,10 @@ table advice(crop: Crop) -> Str {
 }
 
 pub view FoodAccounts() {
-  live in_basket = game.world.pasture.in_basket
-  live planted = game.world.pasture.planted
-  live standing = game.world.pasture.standing()
-  live eaten = game.world.pasture.eaten
+  live in_basket = current.world.pasture.in_basket
+  live planted = current.world.pasture.planted
+  live standing = current.world.pasture.standing()
+  live eaten = current.world.pasture.eaten
 
   <dl class="panel figures food" aria-label="Leaves">
     <div class="basket"><dt>"Basket"</dt><dd>{@in_basket.with_commas()}</dd></div>

@@ -1,0 +1,41 @@
+// The world that's being played. No other file can put another in its place, so keep this one
+// small, and have each function but `start_over` claim that the world carries on.
+import shading { Vec2 }
+import ./crops { Crop }
+import ./world { World }
+
+var has_opened = false
+pub var world = first_world()
+
+// No task runs until every var has its first value.
+task finish_opening { @has_opened = true }
+
+// No claim can tell a var's first value from a later call, so this is checked on every call.
+fn first_world() -> World {
+  if @has_opened { panic("the field is opened only once") }
+  World(1)
+}
+
+pub fn step() {
+  claim @world.carries_on_from(old @world)
+
+  @world.step()
+}
+
+pub fn plant(crop: Crop, place: Vec2) {
+  claim @world.carries_on_from(old @world)
+
+  @world.plant(crop, place)
+}
+
+pub fn toggle_wind() {
+  claim @world.carries_on_from(old @world)
+
+  @world.set_wind(not @world.is_wind_sowing)
+}
+
+// Someone who starts over means to play, so the whole basket is theirs.
+pub fn start_over() {
+  @world = World(Random.below(1_000_000))
+  @world.set_wind(false)
+}

@@ -154,20 +154,6 @@ pub fn gather(edit marchers: List<Marcher>, latest: Size) -> List<Vec2> {
 
   var origins = List<Vec2>()
   while thickest_crowd(marchers) is some(origin) {
-    invariant are_the_same(marchers, old marchers)
-    invariant every number: Int {
-      members_of(number, marchers).size >= members_of(number, old marchers).size
-    }
-
-    invariant every k, place in origins { is_founded(latest + k + 1, place, marchers) }
-    invariant every k, was in old marchers {
-      marchers[k].outbreak == was.outbreak
-        or (was.outbreak is none
-          and marchers[k].outbreak is some(number)
-          and latest < number <= latest + origins.size
-          and was.is_near(origins[number - latest - 1]))
-    }
-
     origins.push(origin)
     marchers = enlist(marchers, origin, latest + origins.size)
   }

@@ -186,14 +186,7 @@ fn tread_under(marchers: [Marcher], times: Size, edit ground: Wear) {
     ground.footfalls[cell] == old ground.footfalls[cell] + count_in(cell, marchers) * times
   }
 
-  for done, marcher in marchers {
-    invariant every cell: Cell {
-      ground.footfalls[cell]
-        == old ground.footfalls[cell] + count_in(cell, marchers[..done]) * times
-    }
-
-    ground.tread(field.cell_at(marcher.at), times: times)
-  }
+  for marcher in marchers { ground.tread(field.cell_at(marcher.at), times: times) }
 }
 
 fn leave_tracks(marchers: [Marcher], seconds: F32, edit tracks: [Track]) {

@@ -363,7 +363,7 @@ test "the journal starts empty, and then has the first season and its outbreak" 
   tab.click("Field journal")
   (report, outbreak) = (twin.world.reports[0], twin.world.history.outbreaks[0])
   expect tab.texts(css("tbody tr > *"))
-    == ["1", "The kind year", "{report.green}", "{report.swarmed}", "{report.starved}"]
+    == ["1", "The kind year", "{report.green}", "{report.swarmed}", "{report.starved}", "53%"]
   expect tab.has_text(
     css("dialog li"),
     "In season 1, {outbreak.peak} marched at its height. It lasted",

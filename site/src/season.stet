@@ -50,8 +50,15 @@ pub fn Season.drought(self) -> F32 {
 
 fn Season.seconds(self) -> F32 { F32(@tick) * ticks.seconds }
 
-// What became of a season's insects.
-pub data Report { number: Int, title: Text, green: Int, swarmed: Int, starved: Int }
+// What became of a season's insects, and the barren share just after its rain.
+pub data Report {
+  number: Int,
+  title: Text,
+  green: Int,
+  swarmed: Int,
+  starved: Int,
+  barren_percent: Int,
+}
 
 // The journal's table reads the fields by name.
 pub Report is Fields

@@ -2,6 +2,7 @@
 import random { Rng }
 import shading { Vec2 }
 import ./bands
+import ./barrens { Barrens }
 import ./crops { Crop }
 import ./greenery { Greenery }
 import ./history { History }
@@ -18,6 +19,7 @@ pub type World {
   pub readonly pasture: Pasture = Pasture(),
   pub readonly greenery: Greenery = Greenery(),
   pub readonly history: History = History(),
+  pub readonly barrens: Barrens = Barrens(),
   pub readonly traces: Traces = Traces(),
   pub readonly season: Season = Season(),
   pub readonly reports: List<Report> = [],
@@ -28,6 +30,11 @@ pub type World {
 }
   // No more is ever planted than one basket for each season.
   claim @pasture.planted + @pasture.in_basket <= 11_000 * @season.number
+
+  // Only stripped ground is ever barren.
+  claim every cell: Cell {
+    if @barrens.has(cell) { @history.wear.is_stripped(cell) }
+  }
 
   // Not even a new season wipes the ground clean, or starts the journal or the accounts afresh.
   claim every pub method { @carries_on_from(old self) }
@@ -46,8 +53,10 @@ pub type World {
       and every cell: Cell { @pasture.leaves[cell] >= old @pasture.leaves[cell] }
   }
 
-  // Only time writes the history.
-  claim every pub method except [step] { identical(@history, old @history) }
+  // Only time writes the history, or turns ground barren.
+  claim every pub method except [step] {
+    identical(@history, old @history) and identical(@barrens, old @barrens)
+  }
 
   // Nothing that a player does reaches an insect, except through the food.
   claim every pub method except [step] { identical(@population, old @population) }
@@ -55,9 +64,13 @@ pub type World {
   // Only the player starts or stops the wind.
   claim every pub method except [plant, set_wind] { @is_wind_sowing == old @is_wind_sowing }
 
-// The scars, the journal and the accounts are all still there, and no time has been lost.
+// The scars, the barren ground, the journal and the accounts are all still there, and no time has
+// been lost.
 pub spec fn World.carries_on_from(self, earlier: World) -> Bool {
   @history.keeps_all_of(earlier.history)
+    and (every cell: Cell {
+      if earlier.barrens.has(cell) { @barrens.has(cell) }
+    })
     and @reports.size >= earlier.reports.size
     and (every k, report in earlier.reports { @reports[k] == report })
     and @pasture.planted >= earlier.pasture.planted
@@ -72,6 +85,7 @@ pub fn World.new(seed: Int) -> World {
   claim result.pasture.in_basket == 11_000 and result.pasture.planted == result.pasture.eaten == 0
   claim result.season.number == 1 and result.season.tick == 0
   claim every insect in result.population.insects { insect.temper.is_clean() }
+  claim every cell: Cell { not result.barrens.has(cell) }
 
   var world = World { rng: random.new(seed) }
   world.population.hatch_until(world.season.climate().insects, edit world.rng)
@@ -152,6 +166,12 @@ pub fn World.step(edit self) {
     @season.number == old @season.number and @season.tick == old @season.tick + 1
   }
 
+  // Ground turns barren only at a rain, exactly where it's stripped by the end of that tick.
+  claim every cell: Cell {
+    @barrens.has(cell)
+      == if does_rain { @history.wear.is_stripped(cell) } else { (old @barrens).has(cell) }
+  }
+
   // Food can't be written off as eaten: that takes a mouth for each leaf.
   claim @pasture.eaten - old @pasture.eaten <= old @population.insects.size
   claim if not old @is_wind_sowing { @pasture.planted == old @pasture.planted }
@@ -195,7 +215,8 @@ fn World.step_insects(edit self) {
   }
 }
 
-// When the rain comes, the swarm flies off, and hatchlings join those who stayed green.
+// When the rain comes, the swarm flies off, stripped ground turns barren, and hatchlings join those
+// who stayed green.
 fn World.change_season(edit self) {
   spec earlier = old @population
   claim every insect in @population.insects {
@@ -212,16 +233,19 @@ fn World.change_season(edit self) {
   claim @season.number == old @season.number + 1 and @season.tick == 0
   claim @pasture.in_basket == 11_000 and @carries_on_from(old self)
   claim @population.marching() == 0 and not @history.has_outbreak() and @history.marchers.is_empty()
+  claim every cell: Cell { @barrens.has(cell) == @history.wear.is_stripped(cell) }
 
   swarm = @population.remove_marchers()
   for insect in swarm { @traces.add(:flight, insect) }
   @history.record_flight(@seconds())
+  @barrens = Barrens.of(@history.wear)
   @reports.push(Report {
     number: @season.number,
     title: @season.climate().title,
     green: @population.insects.size,
     swarmed: swarm.size,
     starved: replace(edit @starved_this_season, 0),
+    barren_percent: @barrens.percent(),
   })
 
   @season = @season.next()

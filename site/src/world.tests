@@ -1,6 +1,7 @@
 import shading { vec2 }
 import ./chronicle { Chronicle, Sighting }
 import ./field
+import ./rules/grid { cell_count }
 import ./rules/pasture { supply }
 
 fn World.without_wind() -> World { World { ..World(1), is_wind_sowing: false } }
@@ -76,6 +77,42 @@ test "the tick that brings the rain wears the ground just as any other does" {
     and wet.history.tracks == dry.history.tracks
   expect wet.history.outbreaks
     == [history.Outbreak { ..dry.history.outbreaks[0], ended: dry.seconds() }]
+}
+
+test "ground that's stripped in the rain's own tick turns barren" {
+  var world = World.provoked()
+  loop {
+    before = Barrens.of(world.history.wear)
+    var wet = world.on_the_eve_of_rain()
+    wet.step()
+    world.step()
+    if Barrens.of(world.history.wear) != before {
+      expect wet.barrens == Barrens.of(world.history.wear) and world.barrens == Barrens()
+      return
+    }
+  }
+}
+
+test "left to the wind, over half of the basin turns barren at the first rain, under its food" {
+  set_time_limit(2m)
+  var world = World(1)
+  while world.reports.is_empty() {
+    expect not world.barrens.cells.has(true)
+    world.step()
+  }
+
+  report = world.reports[0]
+  expect (report.green, report.swarmed, report.starved, report.barren_percent) == (106, 208, 16, 53)
+  barren = List.filled_by(cell_count, cell => Cell(cell)).filter(cell => world.barrens.has(cell))
+  expect barren.count(cell => field.is_well_inside(field.center_of(cell))) == 1261
+  expect (world.pasture.standing(), barren.sum(cell => world.pasture.leaves[cell])) == (1477, 702)
+
+  // Some of it was stripped by no outbreak's members.
+  expect barren.any(cell => world.history.footprints.sum(wear => wear.footfalls[cell]) < 44)
+
+  world.set_wind(false)
+  world.run_for(20)
+  expect barren.sum(cell => world.pasture.leaves[cell]) < 702
 }
 
 test "an outbreak that the rain cuts short still has stripped ground to show" {

@@ -28,15 +28,23 @@ pub view Journal(on.close) {
 
 view Seasons(reports: List<Report>) {
   live columns = [
-    column("number", "Season", width: 90),
-    column("title", "Year", width: 170),
-    column("green", "Stayed green", width: 130, numeric: true),
-    column("swarmed", "Flew off", width: 100, numeric: true),
-    column("starved", "Starved", width: 95, numeric: true),
+    column("number", "Season", width: 85),
+    column("title", "Year", width: 150),
+    column("green", "Stayed green", width: 125, numeric: true),
+    column("swarmed", "Flew off", width: 90, numeric: true),
+    column("starved", "Starved", width: 90, numeric: true),
+    column("barren_percent", "Barren", width: 85, numeric: true),
   ]
   live table = data_table.table(reports, report => "{report.number}", @columns, is_paged: false)
 
-  <Table table={@table} label="Seasons"/>
+  <Table table={@table} label="Seasons">
+    view cell(report, field) {
+      match field {
+        "barren_percent" => "{report.barren_percent}%"
+        else => "{@table.cell_text(report, field)}"
+      }
+    }
+  </Table>
 }
 
 fn entry(outbreak: Outbreak) -> Text {

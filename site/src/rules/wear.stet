@@ -1,7 +1,7 @@
 // How hard marchers have worn each cell of the ground. Nothing heals it.
 import ./grid { Cell, cell_count }
 
-// This much wear takes off a cell's topsoil in the picture.
+// This much wear takes off a cell's topsoil.
 pub const footfalls_to_strip = 44
 
 // A footfall is one marcher in the cell for one tick.

@@ -17,11 +17,15 @@ import ./panels/journal { Journal }
 import ./panels/lens { StudyCard }
 import ./panels/markers { OutbreakMarkers }
 import ./panels/toolbar { FoodAccounts, Tools }
+import ./rules/pasture { Pasture }
 import ./world { World }
 
 // The world's claims can't see it being swapped for a new one, which only the player may ask for.
 claim never uses World.new except [current.first_world, current.start_over]
 claim before current.start_over() { dialog.confirm returned true }
+
+// Nobody, not even the wind, has a way to plant that goes around the rules for barren ground.
+claim never uses Pasture.plant except [World.sow]
 
 var screen: HTMLCanvasElement? = none
 var has_gpu: Bool? = none

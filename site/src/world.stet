@@ -4,12 +4,14 @@ import shading { Vec2 }
 import ./bands
 import ./barrens { Barrens }
 import ./crops { Crop }
+import ./field
 import ./greenery { Greenery }
 import ./history { History }
 import ./population { Population }
 import ./rules/grid { Cell }
 import ./rules/pasture { Pasture }
 import ./season { Report, Season }
+import ./soil
 import ./ticks
 import ./traces { Traces }
 import ./wind
@@ -101,7 +103,7 @@ pub fn World.set_wind(edit self, is_sowing: Bool) { @is_wind_sowing = is_sowing 
 
 // Once the player has planted a leaf, the wind leaves the basket to them.
 pub fn World.plant(edit self, crop: Crop, center: Vec2) {
-  claim crop.is_sown(old @pasture, @pasture, center, @season.drought())
+  claim crop.is_sown(old @pasture, @pasture, center, @season.drought(), @barrens)
   claim @is_wind_sowing == (old @is_wind_sowing and @pasture.planted == old @pasture.planted)
 
   planted_before = @pasture.planted
@@ -110,10 +112,18 @@ pub fn World.plant(edit self, crop: Crop, center: Vec2) {
 }
 
 fn World.sow(edit self, crop: Crop, center: Vec2) {
-  claim crop.is_sown(old @pasture, @pasture, center, @season.drought())
+  claim crop.is_sown(old @pasture, @pasture, center, @season.drought(), @barrens)
+
+  // Barren ground never gains a leaf of grass, or one of clover unless it's damp.
+  claim every cell: Cell {
+    if @barrens.has(cell) and @pasture.leaves[cell] > old @pasture.leaves[cell] {
+      crop == :aloe
+        or (crop == :clover and soil.moisture(field.center_of(cell), @season.drought()) > 0)
+    }
+  }
 
   before = copy @pasture.leaves
-  for cell in crop.plant(edit @pasture, center, @season.drought()) {
+  for cell in crop.plant(edit @pasture, center, @season.drought(), @barrens) {
     @greenery.sprout(cell, crop, before[cell] == 0)
   }
 }
@@ -179,7 +189,8 @@ pub fn World.step(edit self) {
 
   @tick += 1
   @season.step()
-  if @is_wind_sowing and wind.next_seed(@pasture, @season, edit @rng) is some((crop, place)) {
+  if @is_wind_sowing
+      and wind.next_seed(@pasture, @season, @barrens, edit @rng) is some((crop, place)) {
     @sow(crop, place)
   }
 

@@ -1,8 +1,8 @@
 import shading { vec2 }
 import ./chronicle { Chronicle, Sighting }
-import ./field
 import ./rules/grid { cell_count }
 import ./rules/pasture { supply }
+import ./rules/wear { Wear }
 
 fn World.without_wind() -> World { World { ..World(1), is_wind_sowing: false } }
 
@@ -18,7 +18,7 @@ fn World.tend_for(edit self, seconds: Int, keep_standing: Int, crop: Crop = :gra
     if tick % 15 != 0 or @pasture.standing() > keep_standing { continue }
     barest = List
       .filled_by(12, _ => field.random_place(edit rng))
-      .filter(place => crop.grows_at(place, @season.drought()))
+      .filter(place => crop.grows_at(place, @season.drought(), @barrens.has(field.cell_at(place))))
       .min_by(place => field.cells_within(place, 11).sum(cell => @pasture.leaves[cell]))
     if barest is some(place) { @plant(crop, place) }
   }
@@ -30,6 +30,13 @@ fn World.provoked() -> World {
   world.plant(:aloe, vec2(0, 0))
   while world.population.marching() < 25 { world.step() }
   world
+}
+
+// How many leaves a patch would take from the basket just now.
+fn World.cost_of(self, crop: Crop, center: Vec2) -> Int {
+  var trial = copy self
+  trial.plant(crop, center)
+  @pasture.in_basket - trial.pasture.in_basket
 }
 
 // Winds on the calendar alone, so that the next step brings the rain.
@@ -113,6 +120,51 @@ test "left to the wind, over half of the basin turns barren at the first rain, u
   world.set_wind(false)
   world.run_for(20)
   expect barren.sum(cell => world.pasture.leaves[cell]) < 702
+}
+
+test "after the wind's first season, barren ground refuses grass, and clover where it's dry" {
+  set_time_limit(2m)
+  var world = World(1)
+  world.run_for(120)
+  (damp, dry) = (vec2(-27, -15), vec2(45, -25))
+  patches: List<(Crop, Vec2)> = [(:grass, damp), (:clover, damp), (:clover, dry), (:aloe, dry)]
+  expect patches.map(((crop, place)) => world.cost_of(crop, place)) == [34, 218, 8, 434]
+
+  unspoilt = World { ..world, barrens: Barrens() }
+  expect patches.map(((crop, place)) => unspoilt.cost_of(crop, place)) == [159, 218, 218, 434]
+}
+
+test "stripped ground takes grass until the rain, and none after it" {
+  set_time_limit(2m)
+  var world = World(1)
+  world.plant(:aloe, vec2(-36, -12))
+  world.run_for(40)
+  place = vec2(-37, -13)
+  expect world.history.wear.footfalls[field.cell_at(place)] >= 44
+  expect world.cost_of(:grass, place) == 159
+
+  world.run_for(80)
+  world.plant(:grass, place)
+  expect (world.pasture.planted, world.pasture.in_basket) == (480, 11_000)
+}
+
+test "on a field that's all barren, the wind sows clover and aloe, and no grass" {
+  set_time_limit(2m)
+  var world = World { rng: random.new(each(1..=3)) }
+  var worn = Wear()
+  for cell in 0..cell_count { worn.tread(cell, times: 44) }
+  world.barrens = Barrens.of(worn)
+  world.run_for(100)
+
+  var sown = Set<Crop>()
+  for cell, plant in world.greenery.plants {
+    if world.pasture.leaves[cell] == 0 { continue }
+    sown.add(plant.crop)
+    is_ever_damp = soil.moisture(field.center_of(cell), Season().drought()) > 0
+    expect plant.crop == :aloe or is_ever_damp
+  }
+
+  expect sown.size == 2 and not sown.has(:grass)
 }
 
 test "an outbreak that the rain cuts short still has stripped ground to show" {
@@ -228,10 +280,19 @@ test "careful planting of clover wins the long drought" {
   drought = world.reports[3]
   expect drought.title == "The long drought"
     and drought.green + drought.swarmed + drought.starved == 420
-  expect drought.green >= 315
+  expect drought.green >= 315 and world.reports.sum(report => report.green) >= 1300
   expect ["A good season", "A perfect peace"].any(
     verdict => drought.headline().starts_with(verdict)
   )
+}
+
+test "after a first season that's left to the wind, grass can't win the long drought" {
+  set_time_limit(10m)
+  var world = World(5)
+  world.run_for(120)
+  world.set_wind(false)
+  world.tend_for(3 * 120, 2600)
+  expect world.reports[3].green < 100
 }
 
 test "left to the wind, a swarm forms and flies off, and the next season starts afresh" {

@@ -2,7 +2,9 @@
 import gpu
 import graphics { RenderPass }
 import shading { Quad, Rgba, Vec2, abs, srgb, transparent }
+import ../barrens { Barrens }
 import ../crops { Crop }
+import ../field
 import ./shapes { coverage, fold, paint }
 import ./stage { Stage }
 
@@ -13,24 +15,33 @@ pub data Aim { at: Vec2, crop: Crop, has_leaves: Bool }
 
 pub type Sights = ring(Aim) | cross(Vec2)
 
-pub fn draw(edit pass: RenderPass, stage: Stage, sights: Sights) {
+pub fn draw(edit pass: RenderPass, stage: Stage, sights: Sights, barrens: Barrens) {
   match sights {
-    :ring(aim) => draw_ring(edit pass, stage, aim)
+    :ring(aim) => draw_ring(edit pass, stage, aim, barrens)
     :cross(place) => draw_cross(edit pass, stage, place)
   }
 }
 
-fn draw_ring(edit pass: RenderPass, stage: Stage, aim: Aim) {
+fn draw_ring(edit pass: RenderPass, stage: Stage, aim: Aim, barrens: Barrens) {
+  barren_cells = gpu.Buffer.of(barrens.cells)
   pass.draw_quads(
     gpu.Buffer.of([aim]),
     :premultiplied,
     ring => stage.camera.turn_quad(Quad.square(ring.at, ring.crop.radius + 1)),
-    (pixel, ring) => ring.color_at(stage.place_of(pixel), stage),
+    (pixel, ring) => {
+      place = stage.place_of(pixel)
+      ring.color_at(place, barren_cells.items()[field.cell_at(place)], stage)
+    },
   )
 }
 
-fn Aim.color_at(self, place: Vec2, stage: Stage) -> Rgba {
-  tint = if @has_leaves and @crop.grows_at(place, stage.drought) { welcome } else { refused }
+fn Aim.color_at(self, place: Vec2, is_barren: Bool, stage: Stage) -> Rgba {
+  tint = if @has_leaves and @crop.grows_at(place, stage.drought, is_barren) {
+    welcome
+  } else {
+    refused
+  }
+
   (along, _) = fold(place - @at, 24, stage.seconds * 0.01)
   outside = along.x - @crop.radius
   dash = max(abs(outside) - stage.blur, abs(along.y) - @crop.radius * 0.085)

@@ -42,7 +42,7 @@ pub fn draw(
     locusts.draw(edit pass, stage, world.population.insects, world.traces.all, between)
     flashes.draw(edit pass, stage, world.traces.all)
     if stage.rain > 0 { rain.draw(edit pass, stage) }
-    if highlights.sights is some(sights) { reticle.draw(edit pass, stage, sights) }
+    if highlights.sights is some(sights) { reticle.draw(edit pass, stage, sights, world.barrens) }
     if highlights.insect_at is some(place) { reticle.draw_halo(edit pass, stage, place) }
   })
 }

@@ -2,6 +2,8 @@ import shading { Vec2, direction, vec2 }
 import test_tabs { BoundingBox, BrowserTab, css, open_tab, wait }
 import ./body { Body }
 import ./field
+import ./rules/grid { Cell, cell_count }
+import ./soil
 import ./traces { Happening, Trace }
 import ./viewer { Survey, Twin, click_at, color_at, count_near, draw_a_frame, open_field, point_at }
 import ./world { World }
@@ -172,6 +174,122 @@ test "a rich clump turns them yellow, and they strip the ground around it" {
   draw_a_frame(tab)
   expect color_at(tab, vec2(-30, 37)).brightness() < undimmed - 30
   expect count_near(tab, place, 4, color => color.r > 100) >= 30
+}
+
+// Runs a paused field on at fast forward, and pauses it again. A frame is 24 ticks.
+fn skip_ahead(tab: BrowserTab, seconds: Int) {
+  tab.press("f")
+  wait(250ms * seconds)
+  tab.press("p")
+}
+
+// A marker would catch the pointer, so the keys take the aim the last of the way.
+fn aim_under_marker(tab: BrowserTab, place: Vec2) {
+  point_at(tab, place + vec2(0, 6))
+  for _ in 0..3 { tab.press("up") }
+}
+
+test "a scar stays red until the rain, and then turns gray" {
+  set_time_limit(12m)
+  tab = open_field()
+  tab.press("p")
+  wait(400ms)
+  tab.press("3")
+  click_at(tab, vec2(-36, -12))
+  point_at(tab, high_ground)
+
+  // The stream hides nearly half of the ground here.
+  place = vec2(-37, -13)
+  skip_ahead(tab, 116)
+  draw_a_frame(tab)
+  expect tab.has_text(css(".calendar p"), "rain in 0:04")
+  expect count_near(tab, place, 2, color => color.is_raw_clay()) >= 25
+  expect count_near(tab, place, 2, color => color.is_gray()) < 5
+
+  skip_ahead(tab, 4)
+  draw_a_frame(tab)
+  expect tab.has_text(css(".calendar p"), "rain in 2:00")
+  expect count_near(tab, place, 2, color => color.is_raw_clay()) == 0
+  expect count_near(tab, place, 2, color => color.is_gray()) >= 25
+
+  aim_under_marker(tab, place)
+  for key in ["1", "s"] { tab.press(key) }
+  expect tab.texts(css(".basket dd")) == ["11,000"]
+}
+
+type Ground = unspoilt | scarred | barren
+
+fn ground_of(world: World, cell: Cell) -> Ground {
+  if world.barrens.has(cell) { return :barren }
+  if world.history.wear.footfalls[cell] >= 44 { :scarred } else { :unspoilt }
+}
+
+fn Ground.seen_in(color: viewer.Color) -> Ground {
+  if color.r * 10 > color.g * 16 { :scarred } else if color.is_gray() { :barren } else { :unspoilt }
+}
+
+// The middles of the cells of one kind that have no food on or beside them, and no stream.
+fn open_places(world: World, ground: Ground, is_damp: Bool) -> List<Vec2> {
+  List.filled_by(cell_count, cell => field.center_of(cell)).filter(place => {
+    moisture = soil.moisture(place, world.season.drought())
+    field.is_well_inside(place)
+      and ground_of(world, field.cell_at(place)) == ground
+      and (if is_damp { moisture > 0.03 } else { moisture < -0.03 })
+      and (place.y - soil.river_y(place.x)).abs() > 6
+      and field.cells_within(place, 3).all(cell => world.pasture.leaves[cell] == 0)
+  })
+}
+
+test "barren, scarred and unspoilt ground each have their own color, and are darker where damp" {
+  set_time_limit(12m)
+  tab = open_field()
+  tab.press("p")
+  wait(400ms)
+  tab.click("Wind sows")
+  skip_ahead(tab, 220)
+  draw_a_frame(tab)
+  var twin = World(1)
+  while twin.seconds() < 220 { twin.step() }
+  expect tab.texts(css(".basket dd")) == [twin.pasture.in_basket.with_commas()]
+
+  for ground in Ground.all {
+    var brightness = List<Int>()
+    for is_damp in [false, true] {
+      places = open_places(twin, ground, is_damp)
+      colors = List.filled_by(20, k => color_at(tab, places[k * places.size / 20]))
+
+      // An insect or a stone may be in the way.
+      expect colors.count(color => Ground.seen_in(color) == ground) >= 15
+      brightness.push(colors.map(color => color.brightness()).sorted()[10])
+    }
+
+    expect brightness[0] > brightness[1] + 30
+  }
+}
+
+test "the ring is red where barren ground would refuse the crop, and pale where it wouldn't" {
+  set_time_limit(12m)
+  tab = open_field()
+  tab.press("p")
+  wait(400ms)
+  tab.click("Wind sows")
+  skip_ahead(tab, 120)
+  draw_a_frame(tab)
+  (damp, dry) = (vec2(-27, -15), vec2(45, -25))
+  expect color_at(tab, damp).is_gray() and color_at(tab, dry).is_gray()
+
+  for (crop, place, is_refused) in [
+    ("1", damp, true),
+    ("2", damp, false),
+    ("2", dry, true),
+    ("3", dry, false),
+  ] {
+    tab.press(crop)
+    aim_under_marker(tab, place)
+    draw_a_frame(tab)
+    color = color_at(tab, place)
+    expect if is_refused { color.r > color.g + 35 } else { color.is_gray() }
+  }
 }
 
 test "each of two distant bands has its own marker, stripped ground and entry" {

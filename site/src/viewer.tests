@@ -44,6 +44,8 @@ pub fn Color.is_swarm_yellow(self) -> Bool { @r > 170 and @g > 135 and @r > @g a
 
 pub fn Color.is_raw_clay(self) -> Bool { 65 < @r < 170 and @r * 10 > @g * 16 and @r > @b + 30 }
 
+pub fn Color.is_gray(self) -> Bool { (@r - @g).abs() * 5 < @g and @g * 10 < @b * 12 }
+
 // How many of 49 spots, in a square around a place, have such a color.
 pub fn count_near(tab: BrowserTab, center: Vec2, radius: F32, is_wanted: fn(Color) -> Bool) -> Int {
   var found = 0

@@ -41,11 +41,13 @@ fn basin_floor(place: Vec2, scar: Scar, stage: Stage) -> Rgb {
   dampness = smoothstep(-0.008, 0.008, moisture)
   tufts = stubble(place, stage.blur) * 0.55
   topsoil = dry.mix(damp, dampness).mix(straw.mix(moss, dampness), tufts)
-  clay = scar.color_at(place, stage.blur) * white.mix(wet_stain * (1 - tone * 0.7), dampness)
+  clay = scar.clay_at(place, stage.blur) * white.mix(wet_stain * (1 - tone * 0.7), dampness)
+  crust = scar.crust_at(place, dampness, stage.blur)
+  floor = topsoil.mix(clay, scar.clay_cover()).mix(crust, scar.crust_cover())
 
   // A line of salt marks the edge of the damp, which is as far as grass will take.
   salt = smoothstep(0.012, 0, abs(moisture + 0.014)) * 0.22
-  with_stream(topsoil.mix(clay, scar.bareness()).mix(straw, salt), place, moisture, stage)
+  with_stream(floor.mix(straw, salt), place, moisture, stage)
 }
 
 // Three shallow threads of water braid along the riverbed, and thin away as it dries.

@@ -1,7 +1,7 @@
 // Marks that show where the chosen crop would take, where the lens would pick, and who is under it.
 import gpu
 import graphics { RenderPass }
-import shading { Quad, Rgba, Vec2, abs, srgb, transparent }
+import shading { Quad, Rgb, Rgba, Vec2, abs, fract, srgb, transparent }
 import ../barrens { Barrens }
 import ../crops { Crop }
 import ../field
@@ -36,18 +36,18 @@ fn draw_ring(edit pass: RenderPass, stage: Stage, aim: Aim, barrens: Barrens) {
 }
 
 fn Aim.color_at(self, place: Vec2, is_barren: Bool, stage: Stage) -> Rgba {
-  tint = if @has_leaves and @crop.grows_at(place, stage.drought, is_barren) {
-    welcome
-  } else {
-    refused
-  }
+  takes = @has_leaves and @crop.grows_at(place, stage.drought, is_barren)
 
+  // A refusal is washed thickly to show over gray ground, and striped so that it can't pass for a
+  // scar.
+  stripe = coverage(abs(fract((place.x + place.y) / 1.6) - 0.5) - 0.15, stage.blur)
+  (tint, wash): (Rgb, F32) = if takes { (welcome, 0.07) } else { (refused, 0.2 + stripe * 0.4) }
   (along, _) = fold(place - @at, 24, stage.seconds * 0.01)
   outside = along.x - @crop.radius
   dash = max(abs(outside) - stage.blur, abs(along.y) - @crop.radius * 0.085)
 
   var color = transparent
-  paint(edit color, tint, coverage(outside, stage.blur) * 0.07)
+  paint(edit color, tint, coverage(outside, stage.blur) * wash)
   paint(edit color, tint, coverage(dash, stage.blur) * 0.8)
   color
 }

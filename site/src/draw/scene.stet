@@ -2,6 +2,7 @@
 import browser
 import graphics { Frame, RenderPass }
 import shading { Vec2, black }
+import ../barrens { Barrens }
 import ../camera { Camera }
 import ../history { History }
 import ../world { World }
@@ -37,7 +38,7 @@ pub fn draw(
 
   frame.render_to_screen(black, (edit pass) => {
     pass.camera = camera.frame()
-    draw_land(edit pass, stage, world.history, highlights.outbreak)
+    draw_land(edit pass, stage, world.history, world.barrens, highlights.outbreak)
     plants.draw(edit pass, stage, world.greenery)
     locusts.draw(edit pass, stage, world.population.insects, world.traces.all, between)
     flashes.draw(edit pass, stage, world.traces.all)
@@ -47,10 +48,16 @@ pub fn draw(
   })
 }
 
-fn draw_land(edit pass: RenderPass, stage: Stage, history: History, outbreak: Int?) {
-  ground.draw(edit pass, stage, scars.survey(history.wear, history.tracks, stage.seconds))
+fn draw_land(
+  edit pass: RenderPass,
+  stage: Stage,
+  history: History,
+  barrens: Barrens,
+  outbreak: Int?,
+) {
+  ground.draw(edit pass, stage, scars.survey(history.wear, history.tracks, barrens, stage.seconds))
   if outbreak is some(number) {
-    footprint = scars.survey(history.footprints[number - 1], history.tracks, stage.seconds)
+    footprint = scars.survey(history.footprints[number - 1], history.tracks, barrens, stage.seconds)
     scars.draw_footprint(edit pass, stage, footprint)
   }
 }

@@ -1,4 +1,8 @@
 // One line that tells the player what matters most just now.
+import ./crops { Crop }
+import ./field
+import ./rules/grid { Cell, cell_count }
+import ./rules/pasture { cell_capacity }
 import ./world { World }
 
 table Hint | needs_leaves: Bool | line: Str {
@@ -6,6 +10,7 @@ table Hint | needs_leaves: Bool | line: Str {
   empty    | false              | "The basket is empty until the rain."
   welcome  | true               | "Click or drag to plant. Keep them fed, and keep them apart."
   outbreak | true               | "A band is recruiting. Feed it on wide grass, and it will slowly calm."
+  no_grass | true               | "A band is recruiting. Spread clover for it, and it will slowly calm."
   short    | true               | "Food is short, and they'll crowd onto what's left. Plant widely."
   jostled  | true               | "Orange legs mean too many bumps. Draw them apart with food nearby."
   strays   | false              | "Yellow is showing. Keep them apart, before a band forms."
@@ -19,18 +24,43 @@ fn most_urgent(world: World) -> Hint {
   claim if result.needs_leaves { world.pasture.in_basket > 0 }
   claim if result == :empty { world.pasture.in_basket == 0 }
   claim if result == :calm { world.population.marching() == 0 }
-  claim if result == :outbreak { world.history.has_outbreak() }
+  claim if result is :outbreak | :no_grass { world.history.has_outbreak() }
   claim (result == :silent) == world.population.insects.is_empty()
+
+  // An outbreak is reported whoever is sowing, and grass is recommended just if it can take.
+  claim if world.history.has_outbreak() and world.pasture.in_basket > 0 {
+    result is :outbreak | :no_grass | :silent
+  }
+
+  claim if result is :outbreak | :no_grass {
+    (result == :outbreak) == any cell: Cell {
+      Crop.grass.grows_at(field.center_of(cell), world.season.drought(), world.barrens.has(cell))
+        and world.pasture.leaves[cell] < 80
+    }
+  }
 
   (insects, pasture) = (world.population.insects, world.pasture)
   if insects.is_empty() { return :silent }
   if pasture.in_basket == 0 { return :empty }
+  if world.history.has_outbreak() {
+    return if can_take_grass(world) { :outbreak } else { :no_grass }
+  }
+
   if world.is_wind_sowing { return :welcome }
-  if world.history.has_outbreak() { return :outbreak }
   if pasture.standing() < insects.size * 4 { return :short }
   if insects.count(insect => insect.temper.level * 2 > insect.temper.joins_at) >= 8 {
     return :jostled
   }
 
   if world.population.marching() > 0 { :strays } else { :calm }
+}
+
+fn can_take_grass(world: World) -> Bool {
+  drought = world.season.drought()
+  for cell in 0..cell_count {
+    if world.barrens.has(cell) or world.pasture.leaves[cell] == cell_capacity { continue }
+    if Crop.grass.grows_at(field.center_of(cell), drought, false) { return true }
+  }
+
+  false
 }

@@ -31,3 +31,38 @@ test "all isn't calm once the first insect is marching" {
   while world.population.marching() == 0 { world.step() }
   expect not for_world(world).starts_with("All is calm")
 }
+
+test "while the wind sows, the advice speaks of a band" {
+  set_time_limit(2m)
+  var world = World(1)
+  while world.seconds() < 70 { world.step() }
+  expect world.is_wind_sowing and for_world(world).starts_with("A band is recruiting")
+}
+
+test "once barren ground leaves grass nowhere to take, a band is to be fed on clover" {
+  set_time_limit(10m)
+  var world = World(3), seen = Set<Text>()
+  while world.reports.size < 4 {
+    for _ in 0..300 { world.step() }
+    line = for_world(world)
+    if not line.starts_with("A band") { continue }
+    seen.add(line)
+    expect line.contains("grass") == can_plant(world, :grass)
+    expect line.contains("grass") or (line.contains("clover") and can_plant(world, :clover))
+  }
+
+  expect seen.size == 2
+}
+
+// Tries patches all over the basin, which overlap.
+fn can_plant(world: World, crop: Crop) -> Bool {
+  var trial = copy world
+  for y in -40..=40 by 7 {
+    for x in -72..=72 by 7 {
+      trial.plant(crop, vec2(F32(x), F32(y)))
+      if trial.pasture.planted > world.pasture.planted { return true }
+    }
+  }
+
+  false
+}

@@ -761,3 +761,13 @@ fn near_to_joining(world: World) -> List<Body> {
     .filter(insect => insect.temper.level > 750)
     .map(insect => insect.body)
 }
+
+test "the guide and each crop's tip explain barren ground" {
+  tab = open_tab("/")
+  for crop in ["Grass", "Clover", "Aloe"] {
+    expect (tab.attribute(crop, "data-tip") else "").contains("barren")
+  }
+
+  tab.click("How to play")
+  expect tab.has_text(css("dialog"), "gray and barren for good. There grass never takes")
+}

@@ -1,5 +1,6 @@
 import ./rules/grid { cell_count }
 import ./rules/wear { Wear }
+import ./season
 
 const riverbed = Vec2 { x: 0, y: 8 }
 const high_ground = Vec2 { x: 10, y: -30 }
@@ -45,4 +46,8 @@ test "on barren ground grass never takes, clover only where grass did, and aloe 
 
     expect pasture.in_basket == 11_000 - pasture.standing()
   }
+}
+
+test "at the end of the long drought, clover still takes in the riverbed, however barren" {
+  expect Crop.clover.grows_at(riverbed, season.Climate.parched.last_drought, true)
 }

@@ -24,8 +24,12 @@ pub view Guide(on.close) {
       <li>"Grass takes only on the dark, damp ground, which shrinks as the season goes on."</li>
       <li>"Full insects waste food, so don't empty the basket at once."</li>
       <li>
-        "Stripped ground never heals. Point at a numbered marker to see where that outbreak went."
+        "Marchers strip the ground red. It still takes every crop until the rain, and then it turns "
+        <b>"gray and barren"</b>
+        " for good. There grass never takes, clover takes only where it's damp, and aloe takes as "
+        "before."
       </li>
+      <li>"Point at a numbered marker to see where that outbreak went."</li>
       <li>
         "Scroll or pinch to zoom, and drag with the right button or two fingers to look around."
       </li>

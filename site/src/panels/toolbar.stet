@@ -51,9 +51,9 @@ table summary(crop: Crop) -> Str {
 }
 
 table advice(crop: Crop) -> Str {
-  :grass  => "Keeps them apart, but takes only on dark, damp ground."
-  :clover => "Takes some way beyond the damp. Plant several at once, or they'll all come to one."
-  :aloe   => "Takes anywhere, and draws a crowd from far around."
+  :grass  => "Keeps them apart, but takes only on dark, damp ground, and never where it's barren."
+  :clover => "Takes some way beyond the damp, but on barren ground only where it's damp. Plant several at once, or they'll all come to one."
+  :aloe   => "Takes anywhere, even on barren ground, and draws a crowd from far around."
 }
 
 pub view FoodAccounts() {

@@ -46,6 +46,7 @@ canvas { position: fixed; inset: 0; width: 100%; height: 100%; touch-action: non
 
 .figures { display: flex; align-items: center; gap: 0; text-align: center; }
 .figures div { position: relative; min-width: 78px; padding-inline: 10px; }
+.census div { min-width: 66px; }
 .figures dt { color: var(--faded); font-size: 11px; }
 .figures dd { margin: 0; font-size: 18px; font-weight: 600; line-height: 1.2; font-variant-numeric: tabular-nums; }
 .figures .basket { color: var(--green); border-inline-end: 1px solid #f6ead326; }
@@ -120,7 +121,7 @@ canvas { position: fixed; inset: 0; width: 100%; height: 100%; touch-action: non
   .bar { gap: 3px; padding: 4px 4px 0; }
   footer.bar { padding: 0 4px 4px; }
   .bar .panel { flex-grow: 1; justify-content: space-around; padding: 2px 3px; border-radius: 10px; }
-  .bar .calendar { flex-basis: 214px; align-content: center; padding-inline: 6px; }
+  .bar .calendar { flex-basis: 226px; align-content: center; padding-inline: 6px; }
   .calendar h1 { font-size: 14px; line-height: 16px; }
   .calendar p { font-size: 10px; line-height: 12px; }
   .bar .advice { flex-grow: 4; max-width: none; font-size: 12px; line-height: 14px; }
@@ -129,7 +130,7 @@ canvas { position: fixed; inset: 0; width: 100%; height: 100%; touch-action: non
   .tools svg { width: 16px; height: 16px; }
   .controls button { width: 26px; min-width: 0; }
   .wind { gap: 4px; padding-inline: 2px; font-size: 11px; line-height: 1.15; }
-  .bar .figures { flex-basis: 196px; }
+  .bar .figures { flex-basis: 184px; }
   .bar .food { flex-basis: 230px; }
   .figures div { flex: auto; min-width: 0; padding-inline: 2px; }
   .figures div::before { left: -4px; font-size: 12px; }

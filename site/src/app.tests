@@ -346,14 +346,14 @@ test "the top bar follows a season in which nothing is planted" {
   tab = open_field()
   expect tab.texts(css(".census dd")) == ["330", "0", "0", "0"]
   wait(55.8s)
-  expect tab.is_visible("Season 1 · The kind year · rain in 1:05")
+  expect tab.is_visible("Season 1 of 4 · The kind year · rain in 1:05")
   [solitary, marching, famished, _] = tab.texts(css(".census dd")) else panic("it has four figures")
   expect marching == "0" and famished == solitary and famished != "0"
 
   wait(25s)
   expect tab.texts(css(".census dd")) == ["0", "0", "0", "330"]
   wait(40s)
-  expect tab.is_visible("Season 2 · The lean year · rain in 2:00")
+  expect tab.is_visible("Season 2 of 4 · The lean year · rain in 2:00")
   expect tab.texts(css(".census dd")) == ["360", "0", "0", "0"]
   expect tab.is_visible("A disaster: 0 stayed green, 0 flew off and 330 starved.")
   expect tab.is_visible("Food is short, and they'll crowd onto what's left. Plant widely.")
@@ -482,6 +482,7 @@ test "the journal starts empty, and then has the first season and its outbreak" 
   (report, outbreak) = (twin.world.reports[0], twin.world.history.outbreaks[0])
   expect tab.texts(css("tbody tr > *"))
     == ["1", "The kind year", "{report.green}", "{report.swarmed}", "{report.starved}", "53%"]
+  expect tab.texts(css(".stats dt, .stats dd"))[..2] == ["Score so far", "106 of 1,520"]
   expect tab.has_text(
     css("dialog li"),
     "In season 1, {outbreak.peak} marched at its height. It lasted",
@@ -501,7 +502,7 @@ test "time can be stopped and hurried, and waits while the guide is open" {
   expect tab.has_text(css("dialog"), "You have 11,000 leaves")
   tab.click("Back to the field")
   wait(1s)
-  expect tab.is_visible("Season 1 · The kind year · rain in 1:50")
+  expect tab.is_visible("Season 1 of 4 · The kind year · rain in 1:50")
 }
 
 test "the pause key pauses, however long it's held" {
@@ -582,7 +583,7 @@ test "the world waits behind the question, and after Cancel goes on at the pace 
   tab.press("f")
   wait(7.4s)
   expect tab.texts(css(".marker.raging")) == ["1"]
-  expect tab.is_visible("Season 1 · The kind year · rain in 1:30")
+  expect tab.is_visible("Season 1 of 4 · The kind year · rain in 1:30")
 
   tab.press("r")
   before = figures(tab)
@@ -594,7 +595,7 @@ test "the world waits behind the question, and after Cancel goes on at the pace 
   tab.click("Cancel")
   wait(2s)
   expect tab.attribute("Fast forward", "aria-pressed") == "true"
-  expect tab.is_visible("Season 1 · The kind year · rain in 1:22")
+  expect tab.is_visible("Season 1 of 4 · The kind year · rain in 1:22")
 }
 
 test "nothing changes behind any command's dialog, whatever the wind, the hand and the keys do" {
@@ -733,6 +734,20 @@ test "the advice has a backing, and the basin stays still when the advice change
   }
 }
 
+test "the basin stays still, and the season's line whole, as the years go by" {
+  set_time_limit(12m)
+  survey = Survey()
+  sizes = window_sizes().filter(((_, height)) => height is 320 | 568)
+  at_first = sizes.map(((width, height)) => survey.basin_in(width, height))
+  for title in ["Season 3 of 4 · The crowded year", "Season 4 of 4 · The long drought"] {
+    while not survey.tab.has_text(css(".calendar p"), title) { skip_ahead(survey.tab, 60) }
+    for k, (width, height) in sizes {
+      expect survey.basin_in(width, height) == at_first[k]
+      expect not survey.tab.overflows_horizontally(css(".calendar"))
+    }
+  }
+}
+
 test "a jostled insect's hind legs turn orange, and a plant is gone once it's eaten" {
   set_time_limit(12m)
   tab = open_field()
@@ -762,7 +777,7 @@ fn near_to_joining(world: World) -> List<Body> {
     .map(insect => insect.body)
 }
 
-test "the guide and each crop's tip explain barren ground" {
+test "the guide gives the goal, and it and each crop's tip explain barren ground" {
   tab = open_tab("/")
   for crop in ["Grass", "Clover", "Aloe"] {
     expect (tab.attribute(crop, "data-tip") else "").contains("barren")
@@ -770,4 +785,5 @@ test "the guide and each crop's tip explain barren ground" {
 
   tab.click("How to play")
   expect tab.has_text(css("dialog"), "gray and barren for good. There grass never takes")
+  expect tab.has_text(css("dialog"), "your score, which is out of 1,520")
 }

@@ -10,7 +10,8 @@ import ./history { History }
 import ./population { Population }
 import ./rules/grid { Cell }
 import ./rules/pasture { Pasture }
-import ./season { Report, Season }
+import ./score { Outcome, Score }
+import ./season { Climate, Report, Season }
 import ./soil
 import ./ticks
 import ./traces { Traces }
@@ -27,11 +28,19 @@ pub type World {
   pub readonly reports: List<Report> = [],
   pub readonly starved_this_season: Int = 0,
   pub readonly is_wind_sowing: Bool = true,
+  // Whether the player planted a leaf before the fourth rain.
+  is_played: Bool = false,
   tick: Int = 0,
   rng: Rng,
 }
   // No more is ever planted than one basket for each season.
   claim @pasture.planted + @pasture.in_basket <= 11_000 * @season.number
+
+  // The journal has a row for each rain, and no row of the first four has more than its year's
+  // mouths.
+  claim @reports.size == @season.number - 1
+  claim if @season.number <= 4 { @population.insects.size <= @season.climate().insects }
+  claim every k in 0..min(@reports.size, 4) { 0 <= @reports[k].green <= Climate.all[k].insects }
 
   // Only stripped ground is ever barren.
   claim every cell: Cell {
@@ -66,6 +75,12 @@ pub type World {
   // Only the player starts or stops the wind.
   claim every pub method except [plant, set_wind] { @is_wind_sowing == old @is_wind_sowing }
 
+  // Only the player's own planting earns a result, and nothing after the fourth rain changes it.
+  claim every pub method except [plant] { @is_played == old @is_played }
+  claim every pub method {
+    if old @season.number > 4 { @outcome() == old @outcome() }
+  }
+
 // The scars, the barren ground, the journal and the accounts are all still there, and no time has
 // been lost.
 pub spec fn World.carries_on_from(self, earlier: World) -> Bool {
@@ -88,6 +103,7 @@ pub fn World.new(seed: Int) -> World {
   claim result.season.number == 1 and result.season.tick == 0
   claim every insect in result.population.insects { insect.temper.is_clean() }
   claim every cell: Cell { not result.barrens.has(cell) }
+  claim not result.is_played
 
   var world = World { rng: random.new(seed) }
   world.population.hatch_until(world.season.climate().insects, edit world.rng)
@@ -99,16 +115,34 @@ pub fn World.seconds(self, between: F32 = 0) -> F32 {
   (F32(@tick) + between) / F32(ticks.per_second)
 }
 
+// A field has a result from its fourth rain on, unless it was left to the wind.
+pub fn World.outcome(self) -> Outcome? {
+  claim (result is not none) == (@is_played and @season.number > 4)
+  claim if result is some(outcome) {
+    outcome.score == @reports[0].green + @reports[1].green + @reports[2].green + @reports[3].green
+      and outcome.barren_percent == @reports[3].barren_percent
+  }
+
+  if not @is_played { return none }
+  last = try @reports.get(score.seasons - 1)
+  Outcome { score: Score(score.so_far(@reports)), barren_percent: last.barren_percent }
+}
+
 pub fn World.set_wind(edit self, is_sowing: Bool) { @is_wind_sowing = is_sowing }
 
 // Once the player has planted a leaf, the wind leaves the basket to them.
 pub fn World.plant(edit self, crop: Crop, center: Vec2) {
   claim crop.is_sown(old @pasture, @pasture, center, @season.drought(), @barrens)
   claim @is_wind_sowing == (old @is_wind_sowing and @pasture.planted == old @pasture.planted)
+  claim @is_played
+    == (old @is_played or (@season.number <= 4 and @pasture.planted > old @pasture.planted))
 
   planted_before = @pasture.planted
   @sow(crop, center)
-  if @pasture.planted > planted_before { @is_wind_sowing = false }
+  if @pasture.planted > planted_before {
+    @is_wind_sowing = false
+    if @season.number <= score.seasons { @is_played = true }
+  }
 }
 
 fn World.sow(edit self, crop: Crop, center: Vec2) {
@@ -182,6 +216,13 @@ pub fn World.step(edit self) {
       == if does_rain { @history.wear.is_stripped(cell) } else { (old @barrens).has(cell) }
   }
 
+  // The season's row counts those who are still here, and the ground as the rain has left it.
+  claim if does_rain {
+    report = @reports[old @reports.size]
+    report.green == @population.insects.count(insect => insect.id <= before.hatched)
+      and report.barren_percent == @barrens.percent()
+  }
+
   // Food can't be written off as eaten: that takes a mouth for each leaf.
   claim @pasture.eaten - old @pasture.eaten <= old @population.insects.size
   claim if not old @is_wind_sowing { @pasture.planted == old @pasture.planted }
@@ -245,6 +286,9 @@ fn World.change_season(edit self) {
   claim @pasture.in_basket == 11_000 and @carries_on_from(old self)
   claim @population.marching() == 0 and not @history.has_outbreak() and @history.marchers.is_empty()
   claim every cell: Cell { @barrens.has(cell) == @history.wear.is_stripped(cell) }
+  claim @reports[old @reports.size].barren_percent == @barrens.percent()
+  claim @reports[old @reports.size].green
+    == @population.insects.count(insect => insect.id <= earlier.hatched)
 
   swarm = @population.remove_marchers()
   for insect in swarm { @traces.add(:flight, insect) }

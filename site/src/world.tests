@@ -280,7 +280,8 @@ test "careful planting of clover wins the long drought" {
   drought = world.reports[3]
   expect drought.title == "The long drought"
     and drought.green + drought.swarmed + drought.starved == 420
-  expect drought.green >= 315 and world.reports.sum(report => report.green) >= 1300
+  expect drought.green >= 315
+  expect world.outcome() is some(outcome) and outcome.score >= 1300
   expect ["A good season", "A perfect peace"].any(
     verdict => drought.headline().starts_with(verdict)
   )
@@ -331,6 +332,34 @@ test "the four years come round again, and every insect and leaf is accounted fo
 
   expect world.reports.map(report => report.number) == [1, 2, 3, 4, 5]
   expect world.reports[4].title == "The kind year"
+}
+
+test "a field has one result, from its fourth rain on" {
+  set_time_limit(10m)
+  var world = World(1)
+  world.plant(:aloe, vec2(-36, -12))
+  world.run_for(4 * 120 - 1)
+  expect world.outcome() is none
+  world.run_for(1)
+  expect world.outcome() == Outcome { score: 0, barren_percent: 23 }
+
+  world.set_wind(true)
+  world.run_for(120)
+  expect world.reports[4].green > 0 and world.reports[4].barren_percent > 23
+  expect world.outcome() == Outcome { score: 0, barren_percent: 23 }
+}
+
+test "only a leaf that the player plants before the fourth rain earns a result" {
+  (season, place, earns) = each((1, 0, true), (4, 0, true), (5, 0, false), (1, 90, false))
+  var world = World(1)
+  for number in 1..=5 {
+    world = world.on_the_eve_of_rain()
+    if number == season { world.plant(:aloe, vec2(F32(place), 0)) }
+    world.set_wind(true)
+    world.step()
+  }
+
+  expect (world.outcome() is not none) == earns
 }
 
 test "even if every insect starves, the rain hatches more" {

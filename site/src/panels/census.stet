@@ -1,6 +1,7 @@
 // The bar along the top: the season, and how the insects are faring.
 import ../advice
 import ../current
+import ../score
 
 pub view Calendar() {
   live number = current.world.season.number
@@ -10,7 +11,9 @@ pub view Calendar() {
   <hgroup class="panel calendar">
     <h1>"When Grasshoppers Touch"</h1>
     <p>
-      "Season {@number} · {@climate.title} · "
+      "Season {@number}"
+      if @number <= score.seasons { " of {score.seasons}" }
+      " · {@climate.title} · "
       <span>"rain in {@left / 60}:{(@left % 60).zero_pad(2)}"</span>
     </p>
   </hgroup>

@@ -3,6 +3,7 @@ import widgets/dialog { Dialog }
 import widgets/shortcuts
 import ../commands
 import ../rules/pasture { supply }
+import ../score
 
 pub view Guide(on.close) {
   <Dialog class="notes" aria-label="Guide" on.close={on.close()}>
@@ -10,6 +11,10 @@ pub view Guide(on.close) {
     <p>
       "You have {supply.with_commas()} leaves to plant each season. Hungry locusts make for the "
       "richest food in sight, and that's where they bump into each other."
+    </p>
+    <p>
+      "The goal is to keep as many green as you can through four seasons. Each one that's green at "
+      "a rain adds to your score, which is out of {score.highest.with_commas()}."
     </p>
     <ul>
       <li>

@@ -3,6 +3,7 @@ import extra/data_table { Table, column }
 import widgets/dialog { Dialog }
 import ../current
 import ../history { Outbreak }
+import ../score
 import ../season { Report, length_in_seconds }
 
 pub view Journal(on.close) {
@@ -11,6 +12,7 @@ pub view Journal(on.close) {
 
   <Dialog class="notes" aria-label="Field journal" on.close={on.close()}>
     <h2>"Field journal"</h2>
+    <Standing/>
     <h3>"Seasons"</h3>
     if @reports.is_empty() {
       <p>"The first season isn't over yet."</p>
@@ -24,6 +26,26 @@ pub view Journal(on.close) {
     </ol>
     <button class="primary" on.click={on.close()}>"Back to the field"</button>
   </Dialog>
+}
+
+view Standing() {
+  live total = score.describe(score.so_far(current.world.reports))
+  live is_over = current.world.reports.size >= score.seasons
+  live outcome = current.world.outcome()
+
+  <dl class="stats">
+    <div>
+      <dt>
+        if @is_over { "Score" } else { "Score so far" }
+      </dt>
+      <dd>{@total}</dd>
+    </div>
+  </dl>
+  if @outcome is some(outcome) {
+    <p>"{outcome.verdict()}, with {outcome.barren_percent}% of the ground left barren."</p>
+  } else if @is_over {
+    <p>"This field has no result, since you planted nothing in its first four seasons."</p>
+  }
 }
 
 view Seasons(reports: List<Report>) {

@@ -106,6 +106,11 @@ canvas { position: fixed; inset: 0; width: 100%; height: 100%; touch-action: non
 .notes h2 { font-family: var(--font-heading); font-size: 26px; font-weight: 500; }
 .toasts { --toasts-inset: 76px 16px auto auto; }
 .notes h2:focus { outline: none; }
+.notes .stats dd { font-size: clamp(16px, 4vw, 26px); }
+
+/* The card's buttons stay in view while the rest of it scrolls. */
+.result { padding-block-end: 0; }
+.result footer { position: sticky; bottom: 0; z-index: 3; margin: 0; padding-block: 12px; background: inherit; }
 
 /* On a narrow screen, the advice gets a line of its own and the tools lose their captions. */
 @media (width < 1100px) {

@@ -10,6 +10,7 @@ import ./commands
 import ./current
 import ./game
 import ./hand
+import ./panels/card { ResultCard }
 import ./panels/census { Advice, Calendar, Census }
 import ./panels/controls { Controls, ZoomButtons }
 import ./panels/guide { Guide }
@@ -81,6 +82,7 @@ view Page() {
     </div>
     if commands.open_notes == :journal { <Journal on.close={commands.close_notes()}/> }
     if commands.open_notes == :guide { <Guide on.close={commands.close_notes()}/> }
+    if game.card is some(outcome) { <ResultCard outcome={outcome}/> }
     <ConfirmDialog/>
     <ToastList/>
     <Tooltips/>

@@ -1,11 +1,14 @@
 import shading { Vec2, direction, vec2 }
-import test_tabs { BoundingBox, BrowserTab, css, open_tab, wait }
+import test_tabs { BrowserTab, css, open_tab, wait }
 import ./body { Body }
 import ./field
 import ./rules/grid { Cell, cell_count }
 import ./soil
 import ./traces { Happening, Trace }
-import ./viewer { Survey, Twin, click_at, color_at, count_near, draw_a_frame, open_field, point_at }
+import ./viewer {
+  Survey, Twin, click_at, color_at, count_near, draw_a_frame, figures, is_within, open_field,
+  point_at, window_sizes,
+}
 import ./world { World }
 
 with test_tabs
@@ -557,6 +560,8 @@ test "when the four years come round again, the field still has its history" {
   click_at(tab, place)
   tab.press("f")
   wait(122s)
+  tab.click("Play on")
+  wait(2s)
   tab.press("p")
   expect tab.has_text(css(".calendar p"), "Season 5 · The kind year")
   expect tab.texts(css(".food dd")) == ["11,000", "480", "0", "480"]
@@ -570,9 +575,6 @@ test "when the four years come round again, the field still has its history" {
   tab.click("Field journal")
   expect tab.texts(css("tbody tr > :first-child")) == ["1", "2", "3", "4"]
 }
-
-// The clock, the census and the food.
-fn figures(tab: BrowserTab) -> List<Text> { tab.texts(css(".calendar p, .census dd, .food dd")) }
 
 test "the world waits behind the question, and after Cancel goes on at the pace that it had" {
   set_time_limit(12m)
@@ -662,13 +664,6 @@ test "on a phone the field stands on end, and a plant comes up under the finger"
   expect tab.bounding_boxes(css(".panel")).all(box => box.x >= 0 and box.x + box.width <= 390)
 }
 
-fn is_within(box: BoundingBox, width: Int, height: Int) -> Bool {
-  box.x >= 0
-    and box.y >= 0
-    and box.x + box.width <= F64(width)
-    and box.y + box.height <= F64(height)
-}
-
 test "on a small phone the panels leave the basin clear, and on a laptop it's 550 pixels high" {
   set_time_limit(12m)
   survey = Survey()
@@ -679,13 +674,6 @@ test "on a small phone the panels leave the basin clear, and on a laptop it's 55
       expect not panel.overlaps(basin) and is_within(panel, width, height)
     }
   }
-}
-
-// These are on each side of every change in the layout.
-fn window_sizes() -> List<(Int, Int)> {
-  [320, 360, 389, 390, 567, 568, 700, 839, 840, 1099, 1100, 1920]
-    .flat_map(width => [320, 499, 500, 568, 900].map(height => (width, height)))
-    .filter(((width, height)) => max(width, height) >= 568)
 }
 
 test "in any window the basin just fits between the bars, which have all of their parts" {

@@ -27,8 +27,8 @@ pub type Notes = journal | guide
 
 pub var open_notes: Notes? = none
 
-// The world waits while any notes are open, or the player has a question to answer.
-pub live is_waiting = @open_notes is not none or ask_to_start_over.running
+// The world waits while any notes or the result are open, or the player has a question to answer.
+pub live is_waiting = @open_notes is not none or game.card is not none or ask_to_start_over.running
 
 pub live all = Command.all.map(id => shortcuts.Command { id, label: id.label, keys: id.keys })
 var listener = shortcuts.Listener()

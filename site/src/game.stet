@@ -8,6 +8,8 @@ import ./camera { Camera, Clearing }
 import ./current
 import ./draw/reticle { Sights }
 import ./draw/scene
+import ./score { Outcome }
+import ./season { Report }
 import ./study { Study }
 import ./ticks
 
@@ -24,6 +26,9 @@ pub var camera = Camera()
 pub var study: Study? = none
 var recalled_outbreak: Int? = none
 
+// The result that's being shown. The world waits behind it.
+pub var card: Outcome? = none
+
 // The camera follows the studied insect until the player moves it.
 var is_following = false
 
@@ -32,10 +37,13 @@ var between = 0.0
 
 pub fn advance(seconds: F64) {
   @between += seconds * @pace.rate * F64(ticks.per_second)
-  while @between >= 1 {
+  while @between >= 1 and @card is none {
     step()
     @between -= 1
   }
+
+  // The rest of the frame's ticks aren't owed to season 5.
+  if @card is not none { @between = 0 }
 
   if @is_following and studied_place() is some(place) {
     @camera.glide(place, lens_zoom, F32(1 - (seconds * -3).exp()))
@@ -46,9 +54,20 @@ fn step() {
   seasons_done = current.world.reports.size
   current.step()
   if edit @study is some(notes) { notes.step(current.world.population.insects) }
-  if current.world.reports.get(seasons_done) is some(report) {
-    toasts.show(report.headline(), duration: 10s)
+  report = current.world.reports.get(seasons_done) else return
+  if report.number == score.seasons and current.world.outcome() is some(outcome) {
+    @card = outcome
+  } else {
+    announce(report)
   }
+}
+
+fn announce(report: Report) { toasts.show(report.headline(), duration: 10s) }
+
+// The fourth season's toast has waited, since it would cover the card on a phone.
+pub fn play_on() {
+  @card = none
+  announce(current.world.reports[score.seasons - 1])
 }
 
 pub fn toggle_pace(chosen: Pace) {
@@ -57,6 +76,7 @@ pub fn toggle_pace(chosen: Pace) {
 
 pub fn start_over() {
   current.start_over()
+  @card = none
   @recalled_outbreak = none
   end_study()
 }

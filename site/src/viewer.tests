@@ -117,3 +117,22 @@ pub fn Survey.basin_in(self, width: Int, height: Int) -> BoundingBox {
 fn upright(v: Vec2, is_tall: Bool) -> Vec2 {
   if is_tall { vec2(v.y, v.x) } else { v }
 }
+
+pub fn is_within(box: BoundingBox, width: Int, height: Int) -> Bool {
+  box.x >= 0
+    and box.y >= 0
+    and box.x + box.width <= F64(width)
+    and box.y + box.height <= F64(height)
+}
+
+// These are on each side of every change in the layout.
+pub fn window_sizes() -> List<(Int, Int)> {
+  [320, 360, 389, 390, 567, 568, 700, 839, 840, 1099, 1100, 1920]
+    .flat_map(width => [320, 499, 500, 568, 900].map(height => (width, height)))
+    .filter(((width, height)) => max(width, height) >= 568)
+}
+
+// The clock, the census and the food.
+pub fn figures(tab: BrowserTab) -> List<Text> {
+  tab.texts(css(".calendar p, .census dd, .food dd"))
+}

@@ -11,7 +11,7 @@ pub view Journal(on.close) {
   live outbreaks = current.world.history.outbreaks
 
   <Dialog class="notes" aria-label="Field journal" on.close={on.close()}>
-    <h2>"Field journal"</h2>
+    <h2 tabindex="-1" autofocus>"Field journal"</h2>
     <Standing/>
     <h3>"Seasons"</h3>
     if @reports.is_empty() {
@@ -48,14 +48,14 @@ view Standing() {
   }
 }
 
-view Seasons(reports: List<Report>) {
+pub view Seasons(reports: List<Report>) {
   live columns = [
-    column("number", "Season", width: 85),
-    column("title", "Year", width: 150),
-    column("green", "Stayed green", width: 125, numeric: true),
-    column("swarmed", "Flew off", width: 90, numeric: true),
-    column("starved", "Starved", width: 90, numeric: true),
-    column("barren_percent", "Barren", width: 85, numeric: true),
+    column("number", "Season", width: 70),
+    column("title", "Year", width: 185),
+    column("green", "Stayed green", width: 120, numeric: true),
+    column("swarmed", "Flew off", width: 85, numeric: true),
+    column("starved", "Starved", width: 85, numeric: true),
+    column("barren_percent", "Barren", width: 75, numeric: true),
   ]
   live table = data_table.table(reports, report => "{report.number}", @columns, is_paged: false)
 

@@ -1,0 +1,140 @@
+import shading { vec2 }
+import test_tabs { BrowserTab, css, wait }
+import ../viewer { click_at, figures, is_within, open_field, point_at, window_sizes }
+
+with test_tabs
+
+const card = ".result[open]"
+
+// One aloe is all that's planted, before any tick, so the score will be 0.
+fn open_doomed_field() -> BrowserTab {
+  tab = open_field()
+  tab.press("p")
+  wait(400ms)
+  tab.press("3")
+  click_at(tab, vec2(-36, -12))
+  tab
+}
+
+// The fourth rain comes partway through a frame, since the first is at the steady pace.
+fn play_four_seasons(tab: BrowserTab) {
+  tab.press("p")
+  wait(200ms)
+  tab.press("f")
+  wait(121s)
+}
+
+fn clock(tab: BrowserTab) -> Text { tab.texts(css(".calendar p")).join("") }
+
+test "the card gives the result, the world waits behind it, and a field has only one" {
+  set_time_limit(20m)
+  tab = open_doomed_field()
+  play_four_seasons(tab)
+  expect tab.texts(css(".result :is(h2, .stats dd)")) == ["A disaster", "0 of 1,520", "23% barren"]
+  expect tab.texts(css(".result tbody tr > :first-child")) == ["1", "2", "3", "4"]
+  expect tab.texts(css(".result tbody tr > *"))[18..]
+    == ["4", "The long drought", "0", "0", "420", "23%"]
+
+  before = figures(tab)
+  wait(30s)
+  expect figures(tab) == before and clock(tab) == "Season 5 · The kind year · rain in 2:00"
+
+  tab.click("New field")
+  expect tab.is_visible("Start over?")
+  wait(1s)
+  tab.click("Cancel")
+  wait(1s)
+  expect tab.count(css("dialog[open]")) == 1
+    and tab.count(css(card)) == 1
+    and figures(tab) == before
+
+  // A frame is 24 ticks. With the six that were left over at the rain, it would make a second.
+  tab.click("Play on")
+  expect tab.is_visible("A disaster: 0 stayed green, 0 flew off and 420 starved.")
+  wait(200ms)
+  expect clock(tab) == "Season 5 · The kind year · rain in 2:00"
+  wait(800ms)
+  expect clock(tab) == "Season 5 · The kind year · rain in 1:56"
+  expect tab.is_visible("Outbreak 1")
+
+  wait(120s)
+  expect tab.count(css(card)) == 0 and clock(tab).starts_with("Season 9 ·")
+  tab.click("Field journal")
+  expect tab.texts(css(".stats dt, .stats dd"))[..2] == ["Score", "0 of 1,520"]
+  expect tab.is_visible("A disaster, with 23% of the ground left barren.")
+}
+
+test "no tick of season 5 has run behind the card, and only its buttons or Escape close it" {
+  set_time_limit(20m)
+  tab = open_doomed_field()
+
+  // The wind would sow in the season's first tick, and the hand is in the middle of a drag.
+  tab.press("f")
+  wait(119s)
+  point_at(tab, vec2(-30, 20))
+  tab.pointer_down()
+  point_at(tab, vec2(-28, 20))
+  tab.press_in("Wind sows", "space")
+  tab.press("f")
+  wait(200ms)
+  tab.press("f")
+  wait(2s)
+  expect tab.count(css(card)) == 1 and tab.is_checked("Wind sows")
+  before = figures(tab)
+  tab.point_at(css(card), 200, 20)
+  tab.pointer_up()
+
+  // This is outside the card.
+  tab.point_at(css(card), -40, 20)
+  tab.pointer_down()
+  tab.pointer_up()
+  for command in commands.Command.all { tab.press(command.keys) }
+  for key in ["enter", "space"] { tab.press(key) }
+  wait(1s)
+  expect tab.count(css("dialog[open]")) == 1 and tab.count(css(card)) == 1
+  expect figures(tab) == before and tab.texts(css(".basket dd")) == ["11,000"]
+
+  tab.click("New field")
+  tab.press("escape")
+  wait(1s)
+  expect tab.count(css(card)) == 1 and figures(tab) == before
+
+  tab.press("escape")
+  wait(1s)
+  expect tab.count(css(card)) == 0 and clock(tab) == "Season 5 · The kind year · rain in 1:56"
+  expect tab.texts(css(".basket dd")) != ["11,000"]
+}
+
+test "the card fits any window, and a new field from it starts afresh" {
+  set_time_limit(20m)
+  tab = open_doomed_field()
+  play_four_seasons(tab)
+  for (width, height) in window_sizes() {
+    tab.resize(width, height)
+    parts = tab.bounding_boxes(css(".result, .result :is(h2, .stats dd, footer button)"))
+    expect parts.size == 6 and parts.all(part => is_within(part, width, height))
+    expect not tab.overflows_horizontally(css(card))
+  }
+
+  tab.click("New field")
+  tab.click(css(".confirm button", text: "New field"))
+  wait(1s)
+  expect tab.count(css("dialog[open]")) == 0
+  expect clock(tab) == "Season 1 of 4 · The kind year · rain in 1:56"
+  tab.press("j")
+  expect tab.texts(css(".stats dt, .stats dd"))[..2] == ["Score so far", "0 of 1,520"]
+}
+
+test "left to the wind, the field passes its fourth rain with no card" {
+  set_time_limit(20m)
+  tab = open_field()
+  tab.click("Wind sows")
+  tab.press("f")
+  wait(122s)
+  expect tab.count(css(card)) == 0
+    and clock(tab).starts_with("Season 5 · The kind year · rain in 1:5")
+  tab.press("j")
+  expect tab.is_visible(
+    "This field has no result, since you planted nothing in its first four seasons."
+  )
+}

@@ -5,6 +5,7 @@ import page
 import widgets/dialog { ConfirmDialog }
 import widgets/toasts { ToastList }
 import widgets/tooltips { Tooltips }
+import ./best { Best }
 import ./camera { Clearing }
 import ./commands
 import ./current
@@ -27,6 +28,9 @@ claim before current.start_over() { dialog.confirm returned true }
 
 // Nobody, not even the wind, has a way to plant that goes around the rules for barren ground.
 claim never uses Pasture.plant except [World.sow]
+
+// Nothing is saved but the best, and only by the method that never lowers it.
+claim never uses Storage.set except [Best.enter]
 
 var screen: HTMLCanvasElement? = none
 var has_gpu: Bool? = none
@@ -82,7 +86,7 @@ view Page() {
     </div>
     if commands.open_notes == :journal { <Journal on.close={commands.close_notes()}/> }
     if commands.open_notes == :guide { <Guide on.close={commands.close_notes()}/> }
-    if game.card is some(outcome) { <ResultCard outcome={outcome}/> }
+    if game.card is some(card) { <ResultCard card={card}/> }
     <ConfirmDialog/>
     <ToastList/>
     <Tooltips/>

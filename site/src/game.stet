@@ -3,12 +3,14 @@
 import browser
 import graphics
 import shading { Vec2, vec2 }
+import storage
 import widgets/toasts
+import ./best { Best }
 import ./camera { Camera, Clearing }
 import ./current
 import ./draw/reticle { Sights }
 import ./draw/scene
-import ./score { Outcome }
+import ./score { Outcome, Score }
 import ./season { Report }
 import ./study { Study }
 import ./ticks
@@ -26,8 +28,13 @@ pub var camera = Camera()
 pub var study: Study? = none
 var recalled_outbreak: Int? = none
 
+pub data Card { outcome: Outcome, earlier_best: Score? }
+
 // The result that's being shown. The world waits behind it.
-pub var card: Outcome? = none
+pub var card: Card? = none
+
+pub var own_best = Best()
+live other_tabs = storage.watch(best.key, on.outside_change: @own_best.catch_up())
 
 // The camera follows the studied insect until the player moves it.
 var is_following = false
@@ -56,7 +63,7 @@ fn step() {
   if edit @study is some(notes) { notes.step(current.world.population.insects) }
   report = current.world.reports.get(seasons_done) else return
   if report.number == score.seasons and current.world.outcome() is some(outcome) {
-    @card = outcome
+    @card = Card { outcome, earlier_best: @own_best.enter(outcome.score) }
   } else {
     announce(report)
   }

@@ -1,5 +1,6 @@
 import shading { vec2 }
-import test_tabs { BrowserTab, css, wait }
+import test_tabs { BrowserTab, css, open_tab, wait }
+import ../best
 import ../viewer { click_at, figures, is_within, open_field, point_at, window_sizes }
 
 with test_tabs
@@ -24,6 +25,11 @@ fn play_four_seasons(tab: BrowserTab) {
   wait(121s)
 }
 
+fn saved_best(tab: BrowserTab) -> Text? { tab.stored(:local, best.key) }
+
+// The names and figures at the top of the card or the journal.
+fn stats(tab: BrowserTab) -> List<Text> { tab.texts(css(".stats dt, .stats dd")) }
+
 fn clock(tab: BrowserTab) -> Text { tab.texts(css(".calendar p")).join("") }
 
 test "the card gives the result, the world waits behind it, and a field has only one" {
@@ -31,6 +37,7 @@ test "the card gives the result, the world waits behind it, and a field has only
   tab = open_doomed_field()
   play_four_seasons(tab)
   expect tab.texts(css(".result :is(h2, .stats dd)")) == ["A disaster", "0 of 1,520", "23% barren"]
+  expect tab.is_visible("That's a new best!") and saved_best(tab) == "0"
   expect tab.texts(css(".result tbody tr > :first-child")) == ["1", "2", "3", "4"]
   expect tab.texts(css(".result tbody tr > *"))[18..]
     == ["4", "The long drought", "0", "0", "420", "23%"]
@@ -60,13 +67,14 @@ test "the card gives the result, the world waits behind it, and a field has only
   wait(120s)
   expect tab.count(css(card)) == 0 and clock(tab).starts_with("Season 9 ·")
   tab.click("Field journal")
-  expect tab.texts(css(".stats dt, .stats dd"))[..2] == ["Score", "0 of 1,520"]
+  expect stats(tab) == ["Score", "0 of 1,520", "Your best", "0"]
   expect tab.is_visible("A disaster, with 23% of the ground left barren.")
 }
 
 test "no tick of season 5 has run behind the card, and only its buttons or Escape close it" {
   set_time_limit(20m)
   tab = open_doomed_field()
+  tab.set_storage_full(true)
 
   // The wind would sow in the season's first tick, and the hand is in the middle of a drag.
   tab.press("f")
@@ -103,16 +111,27 @@ test "no tick of season 5 has run behind the card, and only its buttons or Escap
   wait(1s)
   expect tab.count(css(card)) == 0 and clock(tab) == "Season 5 · The kind year · rain in 1:56"
   expect tab.texts(css(".basket dd")) != ["11,000"]
+
+  // The best couldn't be saved, and lasts for the visit.
+  tab.press("j")
+  expect saved_best(tab) is none and stats(tab)[3] == stats(tab)[1].cut(' ').0
 }
 
-test "the card fits any window, and a new field from it starts afresh" {
+test "the card gives the earlier best, fits any window, and can start a new field" {
   set_time_limit(20m)
   tab = open_doomed_field()
+
+  // This tab hears of one best, and sleeps through a higher one.
+  tab.store(:local, best.key, "1200")
+  tab.store(:local, best.key, "1300", is_heard: false)
   play_four_seasons(tab)
+  expect stats(tab)[4..] == ["Earlier best", "1,300"] and not tab.is_visible("That's a new best!")
+  expect saved_best(tab) == "1300"
+
   for (width, height) in window_sizes() {
     tab.resize(width, height)
     parts = tab.bounding_boxes(css(".result, .result :is(h2, .stats dd, footer button)"))
-    expect parts.size == 6 and parts.all(part => is_within(part, width, height))
+    expect parts.size == 7 and parts.all(part => is_within(part, width, height))
     expect not tab.overflows_horizontally(css(card))
   }
 
@@ -122,10 +141,10 @@ test "the card fits any window, and a new field from it starts afresh" {
   expect tab.count(css("dialog[open]")) == 0
   expect clock(tab) == "Season 1 of 4 · The kind year · rain in 1:56"
   tab.press("j")
-  expect tab.texts(css(".stats dt, .stats dd"))[..2] == ["Score so far", "0 of 1,520"]
+  expect stats(tab) == ["Score so far", "0 of 1,520", "Your best", "1,300"]
 }
 
-test "left to the wind, the field passes its fourth rain with no card" {
+test "left to the wind, the field passes its fourth rain with no card, and saves no best" {
   set_time_limit(20m)
   tab = open_field()
   tab.click("Wind sows")
@@ -137,4 +156,35 @@ test "left to the wind, the field passes its fourth rain with no card" {
   expect tab.is_visible(
     "This field has no result, since you planted nothing in its first four seasons."
   )
+  expect stats(tab)[3] == "None yet" and tab.stored_keys(:local).is_empty()
+}
+
+test "a new best counts though the page is closed with its card still open" {
+  set_time_limit(20m)
+  tab = open_field()
+  tab.store(:local, best.key, "100")
+  tab.press("s")
+  tab.click("Wind sows")
+  tab.press("f")
+  wait(121s)
+  cells = tab.texts(css(".result tbody tr > *"))
+  total = [2, 8, 14, 20].sum(k => cells[k].to_int() else panic("it's a count"))
+  expect cells.size == 24 and total > 100 and stats(tab)[1] == "{total} of 1,520"
+  expect tab.is_visible("That's a new best!") and stats(tab)[4..] == ["Earlier best", "100"]
+  tab.close()
+
+  next_visit = open_tab("/")
+  next_visit.press("j")
+  expect stats(next_visit) == ["Score so far", "0 of 1,520", "Your best", "{total}"]
+  expect next_visit.stored_keys(:local) == [best.key]
+}
+
+test "the journal has no best if nonsense is saved, and takes up another tab's" {
+  tab = open_tab("/")
+  tab.store(:local, best.key, each("9999", "nonsense"))
+  tab.reload()
+  tab.press("j")
+  expect stats(tab)[3] == "None yet"
+  tab.store(:local, best.key, "1201")
+  expect stats(tab)[3] == "1,201"
 }

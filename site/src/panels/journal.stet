@@ -2,6 +2,7 @@
 import extra/data_table { Table, column }
 import widgets/dialog { Dialog }
 import ../current
+import ../game
 import ../history { Outbreak }
 import ../score
 import ../season { Report, length_in_seconds }
@@ -40,6 +41,7 @@ view Standing() {
       </dt>
       <dd>{@total}</dd>
     </div>
+    <div><dt>"Your best"</dt><dd>{game.own_best.score?.with_commas() else "None yet"}</dd></div>
   </dl>
   if @outcome is some(outcome) {
     <p>"{outcome.verdict()}, with {outcome.barren_percent}% of the ground left barren."</p>

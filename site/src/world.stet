@@ -43,8 +43,8 @@ pub type World {
   claim every k in 0..min(@reports.size, 4) { 0 <= @reports[k].green <= Climate.all[k].insects }
 
   // Only stripped ground is ever barren.
-  claim every cell: Cell {
-    if @barrens.has(cell) { @history.wear.is_stripped(cell) }
+  claim every cell, is_barren in @barrens.cells {
+    if is_barren { @history.wear.is_stripped(cell) }
   }
 
   // Not even a new season wipes the ground clean, or starts the journal or the accounts afresh.

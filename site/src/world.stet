@@ -117,6 +117,7 @@ pub fn World.seconds(self, between: F32 = 0) -> F32 {
 
 // A field has a result from its fourth rain on, unless it was left to the wind.
 pub fn World.outcome(self) -> Outcome? {
+  claim never panics
   claim (result is not none) == (@is_played and @season.number > 4)
   claim if result is some(outcome) {
     outcome.score == @reports[0].green + @reports[1].green + @reports[2].green + @reports[3].green

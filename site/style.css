@@ -102,10 +102,12 @@ canvas { position: fixed; inset: 0; width: 100%; height: 100%; touch-action: non
   text-wrap: balance;
 }
 
-.notes { width: min(42rem, 94vw); max-width: none; }
+.notes { width: min(45rem, 94vw); max-width: none; }
 .notes h2 { font-family: var(--font-heading); font-size: 26px; font-weight: 500; }
 .toasts { --toasts-inset: 76px 16px auto auto; }
 .notes h2:focus { outline: none; }
+.notes .stats { display: flex; flex-wrap: wrap; gap: 8px 20px; }
+.notes .stats div { flex: auto; }
 .notes .stats dd { font-size: clamp(16px, 4vw, 26px); }
 
 /* The card's buttons stay in view while the rest of it scrolls. */

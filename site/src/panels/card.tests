@@ -132,7 +132,8 @@ test "the card gives the earlier best, fits any window, and can start a new fiel
     tab.resize(width, height)
     parts = tab.bounding_boxes(css(".result, .result :is(h2, .stats dd, footer button)"))
     expect parts.size == 7 and parts.all(part => is_within(part, width, height))
-    expect not tab.overflows_horizontally(css(card))
+    expect parts[1..].all(part => parts[1..].count(other => other.overlaps(part)) == 1)
+    expect not tab.overflows_horizontally(css(card)) and tab.has_text(css(card), "The long drought")
   }
 
   tab.click("New field")

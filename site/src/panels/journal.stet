@@ -52,12 +52,12 @@ view Standing() {
 
 pub view Seasons(reports: List<Report>) {
   live columns = [
-    column("number", "Season", width: 70),
+    column("number", "Season", width: 85),
     column("title", "Year", width: 185),
-    column("green", "Stayed green", width: 120, numeric: true),
-    column("swarmed", "Flew off", width: 85, numeric: true),
-    column("starved", "Starved", width: 85, numeric: true),
-    column("barren_percent", "Barren", width: 75, numeric: true),
+    column("green", "Stayed green", width: 125, numeric: true),
+    column("swarmed", "Flew off", width: 95, numeric: true),
+    column("starved", "Starved", width: 95, numeric: true),
+    column("barren_percent", "Barren", width: 80, numeric: true),
   ]
   live table = data_table.table(reports, report => "{report.number}", @columns, is_paged: false)
 

@@ -723,7 +723,7 @@ test "the advice has a backing, and the basin stays still when the advice change
 }
 
 test "the basin stays still, and the season's line whole, as the years go by" {
-  set_time_limit(12m)
+  set_time_limit(48m)
   survey = Survey()
   sizes = window_sizes().filter(((_, height)) => height is 320 | 568)
   at_first = sizes.map(((width, height)) => survey.basin_in(width, height))

@@ -8,24 +8,43 @@ import ./rules/pasture { Pasture }
 // `size` is 1 for a plant in the middle of a fresh patch.
 pub data Plant { crop: Crop = :grass, size: F32 = 0 }
 
-pub type Greenery { pub readonly plants: List<Plant> }
+// `beneath` has the cells of the player's last planting, as they would look without it.
+pub type Greenery { pub readonly plants: List<Plant>, beneath: Map<Cell, Plant> = Map() }
 
 pub fn Greenery.new() -> Greenery { Greenery { plants: List.filled(cell_count, Plant {}) } }
 
-// Where two crops share a cell, the richer one shows. A seedling is large enough to see at once,
-// since it may be planted while the world is paused.
-pub fn Greenery.sprout(edit self, cell: Cell, crop: Crop, was_bare: Bool) {
-  edit plant = @plants[cell]
-  if was_bare or crop.richness > plant.crop.richness { plant = Plant { crop, size: 0.35 } }
+// Shows a crop that the player has planted. `before` is the pasture without it.
+pub fn Greenery.sprout_undoable(edit self, cell: Cell, crop: Crop, before: Pasture) {
+  if not @beneath.has(cell) { @beneath[cell] = @plants[cell] }
+  @plants[cell].sprout(crop, before.leaves[cell])
+}
+
+// Shows a crop that the wind has sown, which an undo will leave there.
+pub fn Greenery.sprout_for_good(edit self, cell: Cell, crop: Crop, before: Pasture) {
+  if edit @beneath.get(cell) is some(plant) { plant.sprout(crop, before.settled(cell)) }
+  @plants[cell].sprout(crop, before.leaves[cell])
+}
+
+pub fn Greenery.settle(edit self) { @beneath.clear() }
+
+pub fn Greenery.undo(edit self) {
+  for cell, plant in @beneath { @plants[cell] = plant }
+  @settle()
 }
 
 pub fn Greenery.step(edit self, pasture: Pasture) {
-  for cell, leaves in pasture.leaves {
-    edit plant = @plants[cell]
-    if leaves > 0 or plant.is_visible() {
-      plant.size = mix(plant.size, full_size(plant.crop, leaves), 0.14)
-    }
-  }
+  for cell, leaves in pasture.leaves { @plants[cell].grow(leaves) }
+  for cell, edit plant in @beneath { plant.grow(pasture.settled(cell)) }
+}
+
+// Where two crops share a cell, the richer one shows. A seedling is large enough to see at once,
+// since it may be planted while the world is paused.
+fn Plant.sprout(edit self, crop: Crop, leaves_before: Int) {
+  if leaves_before == 0 or crop.richness > @crop.richness { self = Plant { crop, size: 0.35 } }
+}
+
+fn Plant.grow(edit self, leaves: Int) {
+  if leaves > 0 or @is_visible() { @size = mix(@size, full_size(@crop, leaves), 0.14) }
 }
 
 pub fn Plant.is_visible(self) -> Bool { @size > 0.05 }

@@ -48,7 +48,7 @@ pub type World {
   }
 
   // Not even a new season wipes the ground clean, or starts the journal or the accounts afresh.
-  claim every pub method { @carries_on_from(old self) }
+  claim every pub method except [undo] { @carries_on_from(old self) }
 
   // Until the rain, the basket loses just what's planted.
   claim every pub method {
@@ -57,11 +57,16 @@ pub type World {
     }
   }
 
-  // Only time brings the rain, or takes a leaf from the ground.
-  claim every pub method except [step] {
+  // Only time brings the rain, and only time or an undo takes a leaf from the ground.
+  claim every pub method except [step, undo] {
     @season == old @season
       and @pasture.eaten == old @pasture.eaten
       and every cell: Cell { @pasture.leaves[cell] >= old @pasture.leaves[cell] }
+  }
+
+  // Only the player's own planting gives an undo anything to take.
+  claim every pub method except [plant] {
+    every cell: Cell { @pasture.undoable[cell] <= old @pasture.undoable[cell] }
   }
 
   // Only time writes the history, or turns ground barren.
@@ -103,7 +108,7 @@ pub fn World.new(seed: Int) -> World {
   claim result.season.number == 1 and result.season.tick == 0
   claim every insect in result.population.insects { insect.temper.is_clean() }
   claim every cell: Cell { not result.barrens.has(cell) }
-  claim not result.is_played
+  claim not result.is_played and not result.pasture.can_undo()
 
   var world = World { rng: random.new(seed) }
   world.population.hatch_until(world.season.climate().insects, edit world.rng)
@@ -131,22 +136,55 @@ pub fn World.outcome(self) -> Outcome? {
 
 pub fn World.set_wind(edit self, is_sowing: Bool) { @is_wind_sowing = is_sowing }
 
-// Once the player has planted a leaf, the wind leaves the basket to them.
-pub fn World.plant(edit self, crop: Crop, center: Vec2) {
+// Plants a patch, and returns whether any of it took. If so, it begins a new planting unless it
+// `joins_last`, as the later patches of a drag do, and the wind leaves the basket to the player.
+pub fn World.plant(
+  edit self,
+  crop: Crop,
+  center: Vec2,
+  joins_last: Bool = false,
+) -> ignorable Bool {
   claim crop.is_sown(old @pasture, @pasture, center, @season.drought(), @barrens)
   claim @is_wind_sowing == (old @is_wind_sowing and @pasture.planted == old @pasture.planted)
   claim @is_played
     == (old @is_played or (@season.number <= 4 and @pasture.planted > old @pasture.planted))
 
-  planted_before = @pasture.planted
-  @sow(crop, center)
-  if @pasture.planted > planted_before {
-    @is_wind_sowing = false
-    if @season.number <= score.seasons { @is_played = true }
+  // An undo would take just what this patch added, and the rest of its planting.
+  claim result == (@pasture.planted > old @pasture.planted)
+  claim every cell: Cell {
+    @pasture.undoable[cell]
+      == @pasture.leaves[cell]
+        - old @pasture.leaves[cell]
+        + if joins_last or not result { old @pasture.undoable[cell] } else { 0 }
   }
+
+  planted_before = @pasture.planted
+  @sow(crop, center, if joins_last { :same_planting } else { :new_planting })
+  if @pasture.planted == planted_before { return false }
+  @is_wind_sowing = false
+  if @season.number <= score.seasons { @is_played = true }
+  true
 }
 
-fn World.sow(edit self, crop: Crop, center: Vec2) {
+// Takes back what's still standing of the player's last planting.
+pub fn World.undo(edit self) {
+  claim @is_undone_from(old self)
+  claim if not (old @pasture).can_undo() { identical(self, old self) }
+
+  if not @pasture.can_undo() { return }
+  @pasture.undo()
+  @greenery.undo()
+}
+
+// The last planting is back in the basket, and nothing but the food has changed.
+pub spec fn World.is_undone_from(self, earlier: World) -> Bool {
+  @pasture.is_undone_from(earlier.pasture)
+    and identical(self, World { ..earlier, pasture: @pasture, greenery: @greenery })
+}
+
+type Source = wind | new_planting | same_planting
+
+fn World.sow(edit self, crop: Crop, center: Vec2, source: Source) {
   claim crop.is_sown(old @pasture, @pasture, center, @season.drought(), @barrens)
 
   // Barren ground never gains a leaf of grass, or one of clover unless it's damp.
@@ -157,10 +195,23 @@ fn World.sow(edit self, crop: Crop, center: Vec2) {
     }
   }
 
-  before = copy @pasture.leaves
-  for cell in crop.plant(edit @pasture, center, @season.drought(), @barrens) {
-    @greenery.sprout(cell, crop, before[cell] == 0)
+  // No undo can reach what the wind sows.
+  claim if source == :wind { @pasture.undoable == old @pasture.undoable }
+
+  before = copy @pasture
+  cells = crop.plant(edit @pasture, center, @season.drought(), @barrens)
+  if source == :wind {
+    for cell in cells { @greenery.sprout_for_good(cell, crop, before) }
+    return
   }
+
+  if source == :new_planting and @pasture.planted > before.planted {
+    @pasture.settle()
+    @greenery.settle()
+  }
+
+  @pasture.add_to_planting(before)
+  for cell in cells { @greenery.sprout_undoable(cell, crop, before) }
 }
 
 pub fn World.step(edit self) {
@@ -229,11 +280,22 @@ pub fn World.step(edit self) {
   claim if not old @is_wind_sowing { @pasture.planted == old @pasture.planted }
   claim if not old @is_wind_sowing { before.has_grazed(@population, old @pasture, @pasture) }
 
+  // While a cell has any of the last planting, its other food stays whole, so an undo leaves all
+  // that was there before. The rain makes a planting final.
+  claim every cell: Cell {
+    @pasture.undoable[cell] == 0 or @pasture.settled(cell) >= (old @pasture).settled(cell)
+  }
+
+  claim if does_rain { not @pasture.can_undo() }
+  claim if not does_rain and not old @is_wind_sowing {
+    @pasture.is_grazed_from(old @pasture, before.insects.size)
+  }
+
   @tick += 1
   @season.step()
   if @is_wind_sowing
       and wind.next_seed(@pasture, @season, @barrens, edit @rng) is some((crop, place)) {
-    @sow(crop, place)
+    @sow(crop, place, :wind)
   }
 
   @traces.step()
@@ -306,5 +368,6 @@ fn World.change_season(edit self) {
 
   @season = @season.next()
   @pasture.refill_basket()
+  @greenery.settle()
   @population.hatch_until(@season.climate().insects, edit @rng)
 }

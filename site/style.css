@@ -135,7 +135,8 @@ canvas { position: fixed; inset: 0; width: 100%; height: 100%; touch-action: non
   .tools { gap: 0; }
   .tools button { height: 34px; min-height: 0; gap: 3px; padding-inline: 5px; font-size: 13px; }
   .tools svg { width: 16px; height: 16px; }
-  .controls button { width: 26px; min-width: 0; }
+  .bar .controls { flex: 2 1 136px; padding-inline: 1px; }
+  .controls button { flex: 0 1 26px; width: 22px; min-width: 0; padding-inline: 0; }
   .wind { gap: 4px; padding-inline: 2px; font-size: 11px; line-height: 1.15; }
   .bar .figures { flex-basis: 184px; }
   .bar .food { flex-basis: 230px; }

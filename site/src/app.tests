@@ -691,9 +691,9 @@ test "in any window the basin just fits between the bars, which have all of thei
       [basin.y, basin.y + basin.height].all(y => edges.any(edge => (edge - y).abs() < 18))
     expect meets_bars or basin.width > F64(width) - 25
 
-    // There are nine buttons, a switch, eight figures with their names, and three lines of text.
+    // There are ten buttons, a switch, eight figures with their names, and three lines of text.
     parts = survey.tab.bounding_boxes(css(".bar :is(button, label, dt, dd, h1, p)"))
-    expect parts.size == 29
+    expect parts.size == 30
     for part in parts {
       expect is_within(part, width, height) and part.width > 20 and part.height > 10
       expect parts.count(other => other.overlaps(part)) == 1

@@ -2,6 +2,7 @@
 import shading { vec2 }
 import widgets/dialog
 import widgets/shortcuts
+import ./current
 import ./game
 import ./hand
 
@@ -16,6 +17,7 @@ pub table Command | label: Str                     | keys: Str | repeats: Bool {
   up              | "Aim up"                       | "up"      | true
   down            | "Aim down"                     | "down"    | true
   use_tool        | "Sow there, or pick an insect" | "s"       | false
+  undo            | "Undo"                         | "u"       | false
   pause           | "Pause"                        | "p"       | false
   hurry           | "Fast forward"                 | "f"       | false
   start_over      | "Start over"                   | "r"       | false
@@ -49,6 +51,7 @@ pub fn run(command: Command) {
     :up => hand.nudge(vec2(0, -1))
     :down => hand.nudge(vec2(0, 1))
     :use_tool => hand.use_at_aim()
+    :undo => current.undo()
     :pause => game.toggle_pace(:paused)
     :hurry => game.toggle_pace(:fast)
     :start_over => ask_to_start_over()

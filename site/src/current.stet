@@ -1,5 +1,6 @@
 // The world that's being played. No other file can put another in its place, so keep this one
-// small, and have each function but `start_over` claim that the world carries on.
+// small, and have each function but `start_over` claim that the world carries on, or loses just
+// its last planting.
 import shading { Vec2 }
 import ./crops { Crop }
 import ./world { World }
@@ -22,10 +23,16 @@ pub fn step() {
   @world.step()
 }
 
-pub fn plant(crop: Crop, place: Vec2) {
+pub fn plant(crop: Crop, place: Vec2, joins_last: Bool) -> Bool {
   claim @world.carries_on_from(old @world)
 
-  @world.plant(crop, place)
+  @world.plant(crop, place, joins_last: joins_last)
+}
+
+pub fn undo() {
+  claim @world.is_undone_from(old @world)
+
+  @world.undo()
 }
 
 pub fn toggle_wind() {

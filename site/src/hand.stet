@@ -16,6 +16,9 @@ var hovered_pixel: Vec2? = none
 var is_panning = false
 var stroke = Stroke()
 
+// Once a press has planted a leaf, the rest of its drag is part of the same planting.
+var has_planted = false
+
 pub fn choose(chosen: Tool) {
   // A crop that's chosen in the middle of a drag mustn't fill in the ground behind the hand.
   if chosen != @tool { @stroke = Stroke() }
@@ -41,9 +44,12 @@ pub fn nudge(direction: Vec2) {
   @hovered_pixel = game.camera.pixel_of(place)
 }
 
+// This is a planting of its own, even in the middle of a drag.
 pub fn use_at_aim() {
   @stroke = Stroke()
+  @has_planted = false
   use_tool(aimed_pixel())
+  @has_planted = false
 }
 
 // Two fingers or another button move the camera. The last finger of a pinch plants nothing.
@@ -52,6 +58,7 @@ pub fn press(event: PointerEvent) {
   @is_panning = event.button != 0 or @pointers.count() > 1
   @hovered_pixel = pixel(event.x, event.y)
   @stroke = Stroke()
+  @has_planted = false
 }
 
 pub fn move(event: PointerEvent) {
@@ -86,7 +93,9 @@ fn sow_along(motion: Motion) {
 fn use_tool(at_pixel: Vec2) {
   place = game.camera.place_under(at_pixel)
   match @tool {
-    :seeds(crop) => for patch in @stroke.extend(place, crop) { current.plant(crop, patch) }
+    :seeds(crop) => for patch in @stroke.extend(place, crop) {
+      if current.plant(crop, patch, @has_planted) { @has_planted = true }
+    }
     :lens => game.begin_study(place)
   }
 }

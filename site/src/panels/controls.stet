@@ -1,12 +1,16 @@
-// The buttons for time, the journal, the guide and the zoom.
+// The buttons for Undo, time, the journal, the guide and the zoom.
 import icons { Icon }
 import extra/zoomable/buttons as zoom
 import ../camera { closest_zoom }
 import ../commands { Command }
+import ../current
 import ../game
 
 pub view Controls() {
+  live can_undo = current.world.pasture.can_undo()
+
   <div class="panel tools controls" role="group" aria-label="Controls">
+    <Control command={:undo} disabled={not @can_undo}><Icon name={icons.undo_2}/></Control>
     <Control command={:pause} aria-pressed={game.pace == :paused}>
       <Icon name={icons.pause}/>
     </Control>

@@ -28,6 +28,7 @@ pub view Guide(on.close) {
       </li>
       <li>"Grass takes only on the dark, damp ground, which shrinks as the season goes on."</li>
       <li>"Full insects waste food, so don't empty the basket at once."</li>
+      <li>"Until the rain, Undo takes back whatever hasn't been eaten of your last planting."</li>
       <li>
         "Marchers strip the ground red. It still takes every crop until the rain, and then it turns "
         <b>"gray and barren"</b>

@@ -286,7 +286,7 @@ pub fn World.step(edit self) {
     @pasture.undoable[cell] == 0 or @pasture.settled(cell) >= (old @pasture).settled(cell)
   }
 
-  claim if does_rain { not @pasture.can_undo() }
+  claim if does_rain { every cell: Cell { @pasture.undoable[cell] == 0 } }
   claim if not does_rain and not old @is_wind_sowing {
     @pasture.is_grazed_from(old @pasture, before.insects.size)
   }
@@ -347,6 +347,7 @@ fn World.change_season(edit self) {
   claim @population.insects.size >= @season.climate().insects
   claim @season.number == old @season.number + 1 and @season.tick == 0
   claim @pasture.in_basket == 11_000 and @carries_on_from(old self)
+  claim every cell: Cell { @pasture.undoable[cell] == 0 }
   claim @population.marching() == 0 and not @history.has_outbreak() and @history.marchers.is_empty()
   claim every cell: Cell { @barrens.has(cell) == @history.wear.is_stripped(cell) }
   claim @reports[old @reports.size].barren_percent == @barrens.percent()

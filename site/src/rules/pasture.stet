@@ -21,7 +21,7 @@ pub type Pasture {
   claim every count in @leaves { 0 <= count <= cell_capacity }
 
   // An undo can't take more than a cell has, or overfill the basket.
-  claim every cell: Cell { 0 <= @undoable[cell] <= @leaves[cell] }
+  claim every cell, count in @undoable { 0 <= count <= @leaves[cell] }
   claim @in_basket + @undoable.sum() <= supply
 
 pub fn Pasture.new() -> Pasture {

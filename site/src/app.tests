@@ -270,6 +270,40 @@ test "barren, scarred and unspoilt ground each have their own color, and are dar
   }
 }
 
+test "a late band leaves pale tracks on barren ground, which fade, and it still looks barren" {
+  set_time_limit(20m)
+  tab = open_field()
+  tab.press("p")
+  wait(400ms)
+  tab.click("Wind sows")
+  skip_ahead(tab, 4 * 120 + 56)
+  draw_a_frame(tab)
+  var twin = World(1)
+  while twin.seconds() < 4 * 120 + 56 { twin.step() }
+  expect tab.texts(css(".basket dd")) == [twin.pasture.in_basket.with_commas()]
+  stripped = List
+    .filled_by(cell_count, cell => Cell(cell))
+    .filter(cell => twin.history.footprints[12].footfalls[cell] >= 44)
+  expect (stripped.size, stripped.count(cell => twin.barrens.has(cell))) == (182, 166)
+
+  // Outbreak 13's band crossed the first two sets of places, and nobody has lately crossed the
+  // last.
+  var brightness = List<Int>()
+  ages: List<(F32, F32)> = [(0, 6), (12, 30), (60, 600)]
+  for (least, most) in ages {
+    places = open_places(twin, :barren, true).filter(place => {
+      age = twin.seconds() - twin.history.tracks[field.cell_at(place)].seconds
+      least <= age < most and (age >= 60 or stripped.has(field.cell_at(place)))
+    })
+
+    colors = List.filled_by(12, k => color_at(tab, places[k * places.size / 12]))
+    expect places.size >= 12 and colors.count(color => Ground.seen_in(color) == :barren) >= 9
+    brightness.push(colors.map(color => color.brightness()).sorted()[6])
+  }
+
+  expect brightness[0] > brightness[1] + 15 and brightness[1] > brightness[2] + 10
+}
+
 test "the ring is red where barren ground would refuse the crop, and pale where it wouldn't" {
   set_time_limit(12m)
   tab = open_field()

@@ -84,13 +84,16 @@ pub fn Scar.clay_at(self, place: Vec2, blur: F32) -> Rgb {
   clay * (1 - ledge * 0.3 - @scratches(place, blur) * 0.3)
 }
 
-// The cracks tell barren ground apart without the help of its color.
+// The cracks tell barren ground apart without the help of its color. Fresh tracks scuff it pale,
+// cracks and all, so that it's still gray, and still darker where it's damp.
 pub fn Scar.crust_at(self, place: Vec2, dampness: F32, blur: F32) -> Rgb {
   warp = vec2(noise(place * 0.45 + 7), noise(place * 0.45 + 53)) * 1.1
   plate = (place.rotate(direction(0.6)) / 2.6 + warp).map(fract) - 0.5
   from_crack = (0.5 - max(abs(plate.x), abs(plate.y))) * 2.6
   crust = dry_crust.mix(damp_crust, dampness) * (1 - @layer() * 0.3)
-  crust.mix(dry_crack.mix(damp_crack, dampness), coverage(from_crack - 0.05, blur) * 0.6)
+  cracked = crust.mix(dry_crack.mix(damp_crack, dampness), coverage(from_crack - 0.05, blur) * 0.6)
+  scuffed = cracked * (2.4 + dampness * 0.6 - @scratches(place, blur) * 2.2)
+  cracked.mix(scuffed, @rawness)
 }
 
 // This runs from 0 for the top layer to 1 for the fifth.

@@ -148,6 +148,18 @@ canvas { position: fixed; inset: 0; width: 100%; height: 100%; touch-action: non
   .study { bottom: 0; left: 4px; width: 230px; }
   .zoom { right: -4px; bottom: -8px; }
   .zoom > * { flex-direction: column; }
+
+  /* Each season is one thin row, and the card's figures leave room for the seasons. */
+  .notes { padding-inline: 14px; }
+  .seasons table { width: 100%; min-width: 0; table-layout: auto; font-size: 12px; }
+  .seasons :is(th, td) { height: auto; padding: 4px 2px; font-size: inherit; line-height: 16px; white-space: normal; }
+  .seasons tr > :first-child { text-align: start; }
+  .seasons tr > :nth-child(2) { width: 38%; }
+  .seasons thead th { font-size: 11px; line-height: 13px; vertical-align: bottom; }
+  .result { padding-block-start: 12px; }
+  .result > * { margin-block: 0 6px; }
+  .result .stats div { padding-block-start: 6px; }
+  .result footer { padding-block: 8px; }
 }
 
 @media (height < 500px) {

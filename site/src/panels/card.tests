@@ -134,6 +134,7 @@ test "the card gives the earlier best, fits any window, and can start a new fiel
     expect parts.size == 7 and parts.all(part => is_within(part, width, height))
     expect parts[1..].all(part => parts[1..].count(other => other.overlaps(part)) == 1)
     expect not tab.overflows_horizontally(css(card)) and tab.has_text(css(card), "The long drought")
+    expect not tab.overflows_horizontally(css(".seasons")) and cells_in_view(tab) >= 6
   }
 
   tab.click("New field")
@@ -143,6 +144,51 @@ test "the card gives the earlier best, fits any window, and can start a new fiel
   expect clock(tab) == "Season 1 of 4 · The kind year · rain in 1:56"
   tab.press("j")
   expect stats(tab) == ["Score so far", "0 of 1,520", "Your best", "1,300"]
+}
+
+// The figures of the seasons that are in view, and clear of the card's buttons.
+fn cells_in_view(tab: BrowserTab) -> Int {
+  (top, buttons) = (tab.bounding_box(css(card)).y, tab.bounding_box(css(".result footer")))
+  tab.bounding_boxes(css(".result tbody tr > *"))
+    .count(cell => cell.width > 10 and top <= cell.y and cell.y + cell.height <= buttons.y)
+}
+
+fn expect_compact_seasons(tab: BrowserTab) {
+  expect not tab.has_text(css("dialog"), "Sort by")
+    and tab.count(css(".seasons :is(button, select)")) == 0
+  expect tab.bounding_boxes(css(".seasons tbody tr")).count(row => 12 < row.height < 30) == 4
+  expect not tab.overflows_horizontally(css(".seasons"))
+  expect tab.texts(css(".seasons thead th"))
+    == ["No.", "Year", "Stayed green", "Flew off", "Starved", "Barren"]
+  expect tab.texts(css(".seasons tbody tr > *"))[12..18]
+    == ["3", "The crowded year", "110", "273", "27", "81%"]
+}
+
+test "on a phone each season is one thin row with no sorting, and the fullest card shows them" {
+  set_time_limit(20m)
+  tab = open_field()
+  tab.store(:local, best.key, "100")
+  tab.press("s")
+  tab.click("Wind sows")
+  tab.resize(568, 320)
+  tab.press("f")
+  wait(121s)
+  expect tab.is_visible("That's a new best!") and tab.is_visible("Earlier best")
+  expect cells_in_view(tab) >= 6
+  expect_compact_seasons(tab)
+  tab.resize(320, 568)
+  expect cells_in_view(tab) == 24
+  expect_compact_seasons(tab)
+
+  tab.click("Play on")
+  tab.press("j")
+  expect_compact_seasons(tab)
+  tab.resize(568, 320)
+  expect_compact_seasons(tab)
+
+  // A large window still has headings that sort.
+  tab.resize(1280, 720)
+  expect tab.count(css(".seasons thead button")) == 6
 }
 
 test "left to the wind, the field passes its fourth rain with no card, and saves no best" {

@@ -1,5 +1,6 @@
 // The field journal: how each season ended, and every outbreak so far.
-import extra/data_table { Table, column }
+import extra/data_table { Column, Table, column }
+import viewport
 import widgets/dialog { Dialog }
 import ../current
 import ../game
@@ -51,17 +52,19 @@ view Standing() {
 }
 
 pub view Seasons(reports: List<Report>) {
+  // This is where style.css changes to its layout for a phone.
+  live is_phone = viewport.width < 840 or viewport.height < 500
   live columns = [
-    column("number", "Season", width: 85),
+    column("number", if @is_phone { "No." } else { "Season" }, width: 85),
     column("title", "Year", width: 185),
     column("green", "Stayed green", width: 125, numeric: true),
     column("swarmed", "Flew off", width: 95, numeric: true),
     column("starved", "Starved", width: 95, numeric: true),
     column("barren_percent", "Barren", width: 80, numeric: true),
-  ]
+  ].map(wide => if @is_phone { Column { ..wide, sortable: false, width: none } } else { wide })
   live table = data_table.table(reports, report => "{report.number}", @columns, is_paged: false)
 
-  <Table table={@table} label="Seasons">
+  <Table table={@table} label="Seasons" class="seasons" cards={false}>
     view cell(report, field) {
       match field {
         "barren_percent" => "{report.barren_percent}%"

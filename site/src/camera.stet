@@ -13,7 +13,7 @@ pub data Clearing { top: F32, height: F32 }
 // `window` and `clearing` are in CSS pixels, and `center` is the place in the field that's in the
 // middle of the clearing. At a zoom of 1, all of the field just fits in there.
 pub type Camera {
-  window: Vec2 = vec2(1440, 900),
+  pub readonly window: Vec2 = vec2(1440, 900),
   clearing: Clearing = Clearing { top: 85, height: 730 },
   center: Vec2 = Vec2.zero(),
   pub readonly zoom: F32 = 1,

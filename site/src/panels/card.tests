@@ -130,6 +130,7 @@ test "the card gives the earlier best, fits any window, and can start a new fiel
 
   for (width, height) in window_sizes() {
     tab.resize(width, height)
+    wait(200ms)
     parts = tab.bounding_boxes(css(".result, .result :is(h2, .stats dd, footer button)"))
     expect parts.size == 7 and parts.all(part => is_within(part, width, height))
     expect parts[1..].all(part => parts[1..].count(other => other.overlaps(part)) == 1)
@@ -188,6 +189,7 @@ test "on a phone each season is one thin row with no sorting, and the fullest ca
 
   // A large window still has headings that sort.
   tab.resize(1280, 720)
+  wait(200ms)
   expect tab.count(css(".seasons thead button")) == 6
 }
 

@@ -1,6 +1,5 @@
 // The field journal: how each season ended, and every outbreak so far.
 import extra/data_table { Column, Table, column }
-import viewport
 import widgets/dialog { Dialog }
 import ../current
 import ../game
@@ -53,7 +52,7 @@ view Standing() {
 
 pub view Seasons(reports: List<Report>) {
   // This is where style.css changes to its layout for a phone.
-  live is_phone = viewport.width < 840 or viewport.height < 500
+  live is_phone = game.camera.window.x < 840 or game.camera.window.y < 500
   live columns = [
     column("number", if @is_phone { "No." } else { "Season" }, width: 85),
     column("title", "Year", width: 185),

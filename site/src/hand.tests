@@ -70,18 +70,14 @@ test "Undo passes over a click that planted nothing, and the grass under an aloe
   expect food(tab)[0] == "10,841" and tab.attribute("Pause", "aria-pressed") == "false"
 }
 
-test "each click or press of S is a planting of its own" {
-  set_time_limit(12m)
-  is_by_key = each(false, true)
-  tab = open_paused_field()
-  plant_at(tab, "Aloe", vec2(-36, -12))
-  if is_by_key { tab.press("s") } else { click_at(tab, vec2(-36, -12)) }
-  expect food(tab)[1] == "784"
-  tab.press("u")
-  expect food(tab) == ["10,520", "480", "480", "0"]
+fn start_over(tab: BrowserTab) {
+  tab.press("r")
+  tab.click("New field")
+  expect tab.is_disabled("Undo")
 }
 
-test "one Undo takes back a whole drag, and a new field has nothing to take back" {
+// These share a tab, since opening one with a GPU takes far longer than any of them.
+test "a whole drag, a click and a press of S are each one planting, and a new field has none" {
   set_time_limit(12m)
   tab = open_paused_field()
   tab.click("Clover")
@@ -93,29 +89,35 @@ test "one Undo takes back a whole drag, and a new field has nothing to take back
   tab.click("Undo")
   expect food(tab) == nothing_planted
 
-  click_at(tab, vec2(0, 0))
-  expect tab.is_enabled("Undo")
-  tab.press("r")
-  tab.click("New field")
-  expect tab.is_disabled("Undo")
-}
+  one_aloe: List<Text> = ["10,520", "480", "480", "0"]
+  for is_by_key in [false, true] {
+    plant_at(tab, "Aloe", vec2(-36, -12))
+    if is_by_key { tab.press("s") } else { click_at(tab, vec2(-36, -12)) }
+    expect food(tab)[1] == "784"
+    tab.press("u")
+    expect food(tab) == one_aloe
 
-test "a drag from the dunes is one planting through a change of crop, but S or U divides it" {
-  set_time_limit(12m)
-  key = each("2", "s", "u")
-  tab = open_paused_field()
-  plant_at(tab, "Aloe", vec2(-36, -12))
-  point_at(tab, vec2(73, 0))
-  tab.pointer_down()
-  point_at(tab, vec2(50, 0))
-  tab.press(key)
-  midway = food(tab)
-  point_at(tab, vec2(20, 0))
-  tab.pointer_up()
-  expect food(tab) != midway and (midway[1] == "480") == (key == "u")
+    click_at(tab, vec2(0, 0))
+    expect tab.is_enabled("Undo")
+    start_over(tab)
+  }
 
-  tab.press("u")
-  expect food(tab) == if key == "2" { ["10,520", "480", "480", "0"] } else { midway }
+  // A drag from the dunes is one planting through a change of crop, but S or U divides it.
+  for key in ["2", "s", "u"] {
+    plant_at(tab, "Aloe", vec2(-36, -12))
+    point_at(tab, vec2(73, 0))
+    tab.pointer_down()
+    point_at(tab, vec2(50, 0))
+    tab.press(key)
+    midway = food(tab)
+    point_at(tab, vec2(20, 0))
+    tab.pointer_up()
+    expect food(tab) != midway and (midway == one_aloe) == (key == "u")
+
+    tab.press("u")
+    expect food(tab) == if key == "2" { one_aloe } else { midway }
+    start_over(tab)
+  }
 }
 
 test "Undo leaves the wind's sowing and its switch alone, and the card still comes" {

@@ -41,3 +41,45 @@ These look deliberate, but could hurt a player.
 - The tracks on barren ground in season 5, the journal's sorting, the journal at 320x568 and 840x500, and the lens and the toasts on phones.
 
 I didn't try a real GPU or a real phone, or two tabs' saves that cross.
+
+## 2027-01-08, second review, of b5bad40
+
+The code is as it was for the review above, so its three bugs still stand. This one looked at touch screens, dialogs, long games and the browser's failures, again in Chromium with a software GPU and emulated touch. The bugs are small, and none loses anything.
+
+### Bugs
+
+**1. On a touch screen, a marker shows its outbreak once, and then stops answering taps.**
+
+- Input: at 390x800 with a touch screen, leave the first field to the wind for 70 seconds, and pause. Tap marker 3 four times, a second apart, and touch nothing else.
+- Right: the third tap picks out the outbreak again, even if the second is taken to put it away. README.md says that "A click on an outbreak's marker picks out that outbreak", and a phone has no other way to point.
+- Seen: the first tap outlines its ground and dims the rest, and the second clears that. After the third and the fourth, nothing is picked out. A tap on marker 2 then works.
+
+**2. On a tablet, the table of seasons cuts off its own words.**
+
+- Input: at 1024x768 with a touch screen, plant a patch in the first field, undo it, switch the wind on, and wait for the card.
+- Right: "Stayed green" and "The crowded year", whole. There's room to spare, and both are whole at 320x568.
+- Seen: "Stayed gre…" and "The crowded y…". The journal has the same at 840x500 with a touch screen.
+
+**3. On some tablets, the basin jumps when the advice changes.**
+
+- Input: at 1112x834 with a touch screen, leave the first field to the wind.
+- Right: the basin stays still, as app.tests asks of it with a mouse. It moves just as an outbreak begins, when the player is aiming at the band.
+- Seen: at 47 seconds the advice becomes "A band is recruiting", and the top bar grows by 12 pixels, which moves the basin. It goes back at 119 seconds. At 882x690 the bar is 55 pixels taller in season 3 than in season 1.
+
+### For the owner to decide
+
+- **A double click on a dialog's button plants behind it.** At 888x688, paused, I planted aloe at (-36, -12), opened the journal and double-clicked "Back to the field". That planted 397 more leaves, and the first aloe could no longer be undone. "Cancel", "New field" and "Play on" plant too, and so does a double tap on "Cancel".
+- **On a phone, tapping the dimmed field to put an outbreak away plants there.** After a tap on a marker, one such tap planted 399 leaves of aloe and switched the wind off.
+- **Switching the wind on late nearly empties the basket at once.** With a full basket and 20 seconds left in season 1, it sowed 8,622 leaves in two seconds, and Undo takes back none of that.
+- **Markers pile up, and can't be hidden.** Left to the wind, the first field has 31 after 12 seasons and 102 after 40. At 568x320 those cover much of the basin and each other, and a tap on one plants nothing.
+- **A click still plants while the GPU is lost,** when the page says "This page needs a browser with WebGPU". One planted 429 leaves of aloe.
+
+### Tried, with nothing found
+
+- Forty seasons of the wind on the page, with no panic or slowing, and the journal and the bars after them.
+- Two real tabs that reach the fourth rain at the same moment, with 447 and 0. Each card called its result a new best, and both tabs ended with 447. A browser that forbids storage altogether keeps the best for the visit.
+- The ticket's case 8 with a touch screen, and the bars with one in 14 windows. Windows of 1x1, 200x100 and 5120x1440. The lens near the rim on phones.
+- "New field" while a marker has the focus, by `R` and from the card. Enter held on "Start over" and on "Pause". `U` behind the journal with the focus on each of its parts, on nothing, and after dismissing a toast. Clicks on a dimmed zoom button, on a tooltip and outside a dialog.
+- Gaps that README.md names. From eight seeds, careful grass kept 329 or 330 green in season 1, and a fed band of over 100 was down to under 10 in 90 seconds. Through three seasons from six seeds no starved insect stayed, and only one of the 381 that died had food in its cell.
+
+I didn't try a real GPU, a real phone or tablet, or any browser but Chromium.

@@ -286,7 +286,10 @@ pub fn World.step(edit self) {
     @pasture.undoable[cell] == 0 or @pasture.settled(cell) >= (old @pasture).settled(cell)
   }
 
-  claim if does_rain { every cell: Cell { @pasture.undoable[cell] == 0 } }
+  claim if does_rain {
+    every cell: Cell { @pasture.undoable[cell] == 0 }
+  }
+
   claim if not does_rain and not old @is_wind_sowing {
     @pasture.is_grazed_from(old @pasture, before.insects.size)
   }

@@ -4,16 +4,43 @@ import test_tabs { BoundingBox, BrowserTab, css, open_blank_tab, wait }
 import ./field
 import ./world { World }
 
-// In a window of this size, a pace is exactly six pixels. The wind is stopped before it sows.
-pub fn open_field() -> BrowserTab {
+pub type Device = mouse | touch_screen
+
+pub fn open_window(width: Int, height: Int, device: Device) -> BrowserTab {
   tab = open_blank_tab()
   tab.add_gpu()
-  tab.resize(888, 688)
+  if device == :touch_screen { tab.add_touch_screen() }
+  tab.resize(width, height)
   tab.set_frame_rate(5)
   tab.set_gpu_drawing(false)
   tab.visit("/")
+  tab
+}
+
+// In a window of this size, a pace is exactly six pixels. The wind is stopped before it sows.
+pub fn open_field() -> BrowserTab {
+  tab = open_window(888, 688, :mouse)
   tab.click("Wind sows")
   tab
+}
+
+// A paused field that the wind has sown, with three markers in it and Aloe chosen.
+pub fn open_phone_field() -> BrowserTab {
+  tab = open_window(390, 800, :touch_screen)
+  wait(70s)
+  for key in ["p", "3"] { tab.press(key) }
+  expect_only_the_wind_has_sown(tab)
+  tab
+}
+
+pub fn expect_only_the_wind_has_sown(tab: BrowserTab) {
+  expect tab.texts(css(".basket dd")) == ["3,612"]
+  expect tab.is_checked("Wind sows") and tab.is_disabled("Undo")
+}
+
+pub fn middle_of(tab: BrowserTab, target: Str) -> (F64, F64) {
+  box = tab.bounding_box(target)
+  (box.x + box.width / 2, box.y + box.height / 2)
 }
 
 pub fn pixel_of(place: Vec2) -> (F64, F64) { (444 + F64(place.x) * 6, 358 + F64(place.y) * 6) }

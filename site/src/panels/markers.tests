@@ -1,3 +1,4 @@
+import random
 import test_tabs { BrowserTab, css, wait }
 import ../viewer { draw_a_frame, expect_only_the_wind_has_sown, middle_of, open_phone_field }
 
@@ -44,4 +45,68 @@ test "a pinch with one finger on a marker zooms and plants nothing, whichever la
     tab.click("Show all")
     expect not is_dimmed(tab)
   }
+}
+
+const markers: List<Text> = ["Outbreak 1", "Outbreak 2", "Outbreak 3"]
+
+// This grows in step with the zoom.
+fn marker_spacing(tab: BrowserTab) -> F64 {
+  wait(200ms)
+  ((x1, y1), (x2, y2)) = (middle_of(tab, markers[0]), middle_of(tab, markers[1]))
+  ((x2 - x1) * (x2 - x1) + (y2 - y1) * (y2 - y1)).sqrt()
+}
+
+fn expect_zoom_and_go_back(tab: BrowserTab, spacing: F64) {
+  expect (marker_spacing(tab) - spacing).abs() < 2
+  expect_only_the_wind_has_sown(tab)
+  tab.press_in("Show all", "enter")
+}
+
+test "every pinch and scroll zooms alike on and off the markers, and no press on one plants" {
+  set_time_limit(20m)
+  tab = open_phone_field()
+  var rng = random.new(1)
+  spots = markers.map(marker => (marker, middle_of(tab, marker))) + [(css("canvas"), (231, 406))]
+  spacing = marker_spacing(tab)
+
+  // The view grows by as much as the gap between the fingers does.
+  for (first, (x1, y1)) in spots {
+    for (second, (x2, y2)) in spots {
+      if first == second { continue }
+      tab.press("{rng.below(4) + 1}")
+      stretch = 0.1 + rng.float() * 0.15
+      (dx, dy) = ((x2 - x1) * stretch, (y2 - y1) * stretch)
+      use_fingers(tab, [
+        Finger { target: first, from: (x1, y1), to: (x1 - dx, y1 - dy) },
+        Finger { target: second, from: (x2, y2), to: (x2 + dx, y2 + dy) },
+      ])
+      expect_zoom_and_go_back(tab, spacing * (1 + stretch * 2))
+    }
+  }
+
+  tab.point_at(css("canvas"), 231, 406)
+  tab.scroll_by(css("canvas"), 0, -200)
+  scrolled = marker_spacing(tab)
+  expect scrolled > spacing * 1.1
+  tab.press_in("Show all", "enter")
+
+  for k, (marker, from) in spots[..3] {
+    tab.scroll_by(marker, 0, -200)
+    expect_zoom_and_go_back(tab, scrolled)
+
+    tab.press("{k + 1}")
+    to = (60 + rng.float() * 270, 160 + rng.float() * 500)
+    tab.tap(marker)
+    use_fingers(tab, [Finger { target: marker, from, to }])
+    tab.click(marker)
+    tab.pointer_down()
+    tab.point_at(css("canvas"), to.0, to.1)
+    tab.pointer_up()
+    expect_only_the_wind_has_sown(tab)
+  }
+
+  // The markers have left no finger behind, which would make a pinch of the next tap.
+  tab.finger_down(css("canvas"), 200, 400)
+  tab.finger_up()
+  expect tab.is_enabled("Undo")
 }

@@ -11,7 +11,8 @@
 }
 
 html, body { height: 100%; overflow: hidden; background: #38242a; }
-canvas { position: fixed; inset: 0; width: 100%; height: 100%; touch-action: none; cursor: crosshair; }
+.basin > * { touch-action: none; }
+canvas { position: fixed; inset: 0; width: 100%; height: 100%; cursor: crosshair; }
 
 /* The bars float over the field, and let the pointer through between their panels. The camera fits
    the basin to the clearing between them. */

@@ -78,7 +78,6 @@ task let_go_to_wait {
 view Page() {
   <main class="dark" on.keydown={commands.press(event)}>
     <Field/>
-    <OutbreakMarkers/>
     <div class="overlay">
       <header class="bar"><Calendar/><Controls/><Advice/><Census/></header>
       <div class="clearing"><ZoomButtons/><StudyCard/></div>
@@ -96,17 +95,23 @@ view Page() {
   </main>
 }
 
+// The canvas and each marker hear their own presses and moves, so that the hand knows which it's on.
 view Field() {
-  <canvas
-    role="img"
-    aria-label="A desert basin, seen from above, where green locusts forage and yellow ones march."
-    on.mount={@screen = element}
-    on.pointerdown={hand.press(event)}
-    on.pointermove={hand.move(event)}
+  <div
+    class="basin"
     on.pointerup={hand.lift(event)}
     on.pointercancel={hand.cancel(event)}
     on.wheel.prevent={hand.turn_wheel(event)}
     on.contextmenu={event.prevent_default()}
-    on.pointerleave={hand.leave()}
-  ></canvas>
+  >
+    <canvas
+      role="img"
+      aria-label="A desert basin, seen from above, where green locusts forage and yellow ones march."
+      on.mount={@screen = element}
+      on.pointerdown={hand.press(event, :ground)}
+      on.pointermove={hand.move(event, :ground)}
+      on.pointerleave={hand.leave()}
+    ></canvas>
+    <OutbreakMarkers/>
+  </div>
 }

@@ -9,11 +9,17 @@ import ./stroke { Stroke }
 
 pub type Tool = seeds(Crop) | lens
 
+// What the pointer is on.
+pub type Surface = ground | marker
+
+// What's being moved by the pointers that are down.
+type Grip = tool | camera | nothing
+
 pub var tool = Tool.seeds(:grass)
 
 var pointers = Pointers.new()
 var hovered_pixel: Vec2? = none
-var is_panning = false
+var grip = Grip.nothing
 var stroke = Stroke()
 
 // Once a press has planted a leaf, the rest of its drag is part of the same planting.
@@ -52,23 +58,39 @@ pub fn use_at_aim() {
   @has_planted = false
 }
 
-// Two fingers or another button move the camera. The last finger of a pinch plants nothing.
-pub fn press(event: PointerEvent) {
-  @pointers.press(event)
-  @is_panning = event.button != 0 or @pointers.count() > 1
-  @hovered_pixel = pixel(event.x, event.y)
+// Two fingers or another button move the camera. The last finger of a pinch plants nothing, and a
+// press on a marker counts only as a finger of a pinch.
+pub fn press(event: PointerEvent, surface: Surface) {
+  @pointers.press(in_window(event))
+  @grip = grip_of(@pointers.count(), event.button, surface == :ground)
+  point(event, surface)
   @stroke = Stroke()
   @has_planted = false
 }
 
-pub fn move(event: PointerEvent) {
-  @hovered_pixel = pixel(event.x, event.y)
-  motion = @pointers.move(event) else return
-  if @is_panning or @tool == :lens { pan(motion) } else { sow_along(motion) }
+table grip_of(pointer_count: Int, button: Int, reaches_ground: Bool) -> Grip {
+  1 | 0 | true  => :tool
+  1 | _ | false => :nothing
+  _ | _ | _     => :camera
+}
+
+pub fn move(event: PointerEvent, surface: Surface) {
+  point(event, surface)
+  motion = @pointers.move(in_window(event)) else return
+  match @grip {
+    :tool => if @tool == :lens { pan(motion) } else { sow_along(motion) }
+    :camera => pan(motion)
+    :nothing => {}
+  }
+}
+
+fn point(event: PointerEvent, surface: Surface) {
+  @hovered_pixel = if surface == :ground { pixel(event.client_x, event.client_y) } else { none }
 }
 
 pub fn lift(event: PointerEvent) {
-  if @pointers.lift(event) and not @is_panning { use_tool(pixel(event.x, event.y)) }
+  is_tap = @pointers.lift(in_window(event))
+  if is_tap and @grip == :tool { use_tool(pixel(event.client_x, event.client_y)) }
 }
 
 pub fn cancel(event: PointerEvent) { @pointers.cancel(event) }
@@ -78,7 +100,7 @@ pub fn let_go() { @pointers = Pointers.new() }
 
 pub fn leave() { @hovered_pixel = none }
 
-pub fn turn_wheel(event: PointerEvent) { pan(gestures.wheel(event, always_zooms: true)) }
+pub fn turn_wheel(event: PointerEvent) { pan(gestures.wheel(in_window(event), always_zooms: true)) }
 
 fn pan(motion: Motion) {
   to = pixel(motion.x, motion.y)
@@ -98,6 +120,11 @@ fn use_tool(at_pixel: Vec2) {
     }
     :lens => game.begin_study(place)
   }
+}
+
+// An event's own x and y are from the corner of its handler's element, which may be a marker.
+fn in_window(event: PointerEvent) -> PointerEvent {
+  PointerEvent { ..event, x: event.client_x, y: event.client_y }
 }
 
 fn pixel(x: F64, y: F64) -> Vec2 { vec2(F32(x), F32(y)) }

@@ -2,6 +2,7 @@
 // picks out the ground that its outbreak stripped.
 import ../current
 import ../game
+import ../hand
 
 pub view OutbreakMarkers() {
   live outbreaks = current.world.history.outbreaks
@@ -15,6 +16,8 @@ pub view OutbreakMarkers() {
       data-tip="It began here, and {outbreak.peak} marched at its height."
       style.left="{F64(pixel.x)}px"
       style.top="{F64(pixel.y)}px"
+      on.pointerdown={hand.press(event, :marker)}
+      on.pointermove={hand.move(event, :marker)}
       on.pointerenter={game.recall(outbreak.number)}
       on.pointerleave={game.recall(none)}
       on.focus={game.recall(outbreak.number)}

@@ -1,19 +1,10 @@
 import shading { Vec2, vec2 }
 import test_tabs { BrowserTab, css, wait }
-import ./viewer { Color, click_at, color_at, draw_a_frame, open_field, point_at }
+import ./viewer { Color, click_at, color_at, draw_a_frame, food, open_field, open_paused_field, point_at }
 
 with test_tabs
 
 const nothing_planted: List<Text> = ["11,000", "0", "0", "0"]
-
-fn open_paused_field() -> BrowserTab {
-  tab = open_field()
-  tab.press("p")
-  wait(400ms)
-  tab
-}
-
-fn food(tab: BrowserTab) -> List<Text> { tab.texts(css(".food dd")) }
 
 fn plant_at(tab: BrowserTab, crop: Str, place: Vec2) {
   tab.click(crop)

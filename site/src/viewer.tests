@@ -24,6 +24,13 @@ pub fn open_field() -> BrowserTab {
   tab
 }
 
+pub fn open_paused_field() -> BrowserTab {
+  tab = open_field()
+  tab.press("p")
+  wait(400ms)
+  tab
+}
+
 // A paused field that the wind has sown, with three markers in it and Aloe chosen.
 pub fn open_phone_field() -> BrowserTab {
   tab = open_window(390, 800, :touch_screen)
@@ -36,6 +43,26 @@ pub fn open_phone_field() -> BrowserTab {
 pub fn expect_only_the_wind_has_sown(tab: BrowserTab) {
   expect tab.texts(css(".basket dd")) == ["3,612"]
   expect tab.is_checked("Wind sows") and tab.is_disabled("Undo")
+}
+
+// Puts the mouse's button or a finger down on whatever is at a pixel of the window.
+pub fn press_pixel(tab: BrowserTab, device: Device, pixel: (F64, F64)) {
+  dialog = [css(".confirm[open]"), css("dialog[open]")].first_where(open => tab.count(open) == 1)
+  front = dialog else css("html")
+  box = tab.bounding_box(front)
+  (x, y) = (pixel.0 - box.x, pixel.1 - box.y)
+  if device == :touch_screen { return tab.finger_down(front, x, y) }
+  tab.point_at(front, x, y)
+  tab.pointer_down()
+}
+
+pub fn release(tab: BrowserTab, device: Device) {
+  if device == :touch_screen { tab.finger_up() } else { tab.pointer_up() }
+}
+
+pub fn click_pixel(tab: BrowserTab, device: Device, pixel: (F64, F64)) {
+  press_pixel(tab, device, pixel)
+  release(tab, device)
 }
 
 pub fn middle_of(tab: BrowserTab, target: Str) -> (F64, F64) {
@@ -158,6 +185,9 @@ pub fn window_sizes() -> List<(Int, Int)> {
     .flat_map(width => [320, 499, 500, 568, 900].map(height => (width, height)))
     .filter(((width, height)) => max(width, height) >= 568)
 }
+
+// The basket, and what's planted, standing and eaten.
+pub fn food(tab: BrowserTab) -> List<Text> { tab.texts(css(".food dd")) }
 
 // The clock, the census and the food.
 pub fn figures(tab: BrowserTab) -> List<Text> {

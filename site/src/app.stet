@@ -7,6 +7,7 @@ import widgets/toasts { ToastList }
 import widgets/tooltips { Tooltips }
 import ./best { Best }
 import ./camera { Clearing }
+import ./closing
 import ./commands
 import ./current
 import ./game
@@ -76,7 +77,13 @@ task let_go_to_wait {
 }
 
 view Page() {
-  <main class="dark" on.keydown={commands.press(event)}>
+  <main
+    class="dark"
+    on.mount={closing.listen()}
+    on.pointerdown={closing.press(event)}
+    on.pointerup={closing.lift(event)}
+    on.keydown={commands.press(event)}
+  >
     <Field/>
     <div class="overlay">
       <header class="bar"><Calendar/><Controls/><Advice/><Census/></header>

@@ -77,7 +77,7 @@ test "after a dialog closes, a press plants unless it's within half a second and
   tab = open_paused_field()
   tab.press("3")
   var rng = random.new(2)
-  presses: List<(Int, F64)> = [(0, 0), (490, 29), (510, 0), (0, 32)]
+  presses: List<(Int, F64)> = [(0, 0), (500, 29), (501, 0), (0, 32)]
   for device in Device.all {
     for (key, button) in ways_to_close {
       for (ms, distance) in presses {

@@ -1,6 +1,7 @@
 // What the player's pointer and keys do to the field.
 import shading { Vec2, vec2 }
 import extra/gestures { Motion, Pointers }
+import ./closing
 import ./crops { Crop }
 import ./current
 import ./draw/reticle { Aim, Sights }
@@ -59,10 +60,11 @@ pub fn use_at_aim() {
 }
 
 // Two fingers or another button move the camera. The last finger of a pinch plants nothing, and a
-// press on a marker counts only as a finger of a pinch.
+// press that's on a marker, or repeats the click that closed a dialog, counts only in a pinch.
 pub fn press(event: PointerEvent, surface: Surface) {
   @pointers.press(in_window(event))
-  @grip = grip_of(@pointers.count(), event.button, surface == :ground)
+  reaches_ground = surface == :ground and not closing.is_repeat(event)
+  @grip = grip_of(@pointers.count(), event.button, reaches_ground)
   point(event, surface)
   @stroke = Stroke()
   @has_planted = false

@@ -1,6 +1,8 @@
 import shading { Vec2, vec2 }
 import test_tabs { BrowserTab, css, wait }
-import ./viewer { Color, click_at, color_at, draw_a_frame, food, open_field, open_paused_field, point_at }
+import ./viewer {
+  Color, click_at, color_at, draw_a_frame, food, open_field, open_paused_field, point_at,
+}
 
 with test_tabs
 
@@ -154,4 +156,42 @@ test "the guide lists Undo and its key" {
   tab.click("How to play")
   keys = tab.texts(css("dialog :is(dt, dd)"))
   expect keys.find("Undo") is some(at) and keys[at + 1] == "U"
+}
+
+const middle = vec2(0, 0)
+
+// The aloe at this place starts an outbreak, whose marker covers it.
+const under_marker = vec2(-45, 0)
+
+fn run_until_there_is_a_marker(tab: BrowserTab) {
+  tab.press("p")
+  wait(30s)
+  tab.press("p")
+  (box, (x, y)) = (tab.bounding_box("Outbreak 1"), viewer.pixel_of(under_marker))
+  expect box.x < x < box.x + box.width and box.y < y < box.y + box.height
+}
+
+// Takes back the last planting, and returns those of the places that it had covered.
+fn undo_and_find(tab: BrowserTab, places: [Vec2]) -> List<Vec2> {
+  planted = places.map(place => (place, picture_around(tab, place)))
+  tab.press("u")
+  planted.filter(((place, picture)) => picture_around(tab, place) != picture).map(pair => pair.0)
+}
+
+test "S uses the middle from a bar, plants nothing on a marker, and follows the arrows from there" {
+  set_time_limit(12m)
+  tab = open_paused_field()
+  tab.click("Aloe")
+  tab.press("s")
+  expect food(tab)[1] == "480" and undo_and_find(tab, [middle]) == [middle]
+
+  point_at(tab, under_marker)
+  tab.press("s")
+  expect food(tab)[0] == "10,606"
+  run_until_there_is_a_marker(tab)
+  tab.press("s")
+  expect food(tab)[..2] == ["10,606", "394"]
+
+  for key in "right right right s".words() { tab.press(key) }
+  expect undo_and_find(tab, [vec2(-49, 0), vec2(-37, 0), middle]) == [vec2(-37, 0)]
 }

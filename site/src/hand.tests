@@ -195,3 +195,84 @@ test "S uses the middle from a bar, plants nothing on a marker, and follows the 
   for key in "right right right s".words() { tab.press(key) }
   expect undo_and_find(tab, [vec2(-49, 0), vec2(-37, 0), middle]) == [vec2(-37, 0)]
 }
+
+// The food, and the insect under the lens, after a step that's then taken back.
+fn outcome_of(tab: BrowserTab, step: fn()) -> List<Text> {
+  before = food(tab)
+  step()
+  outcome = tab.texts(css(".food dd, .study h2"))
+  if food(tab) != before { tab.press("u") }
+  outcome
+}
+
+// Each of these changes what's under the pointer, and most do so without moving it.
+type Shift = onto_marker | onto_its_tip | dialog_comes_and_goes | zoom_in | show_all | onto_ground
+
+fn Shift.make(self, tab: BrowserTab) {
+  match self {
+    :onto_marker => tab.hover("Outbreak 1")
+    :onto_its_tip => {
+      tab.hover("Outbreak 1")
+      wait(1s)
+      tab.hover(css("[role=tooltip]"))
+    }
+    :dialog_comes_and_goes => for key in ["j", "escape"] {
+      tab.press(key)
+      wait(200ms)
+    }
+    :zoom_in => tab.press_in("Zoom in", "enter")
+    :show_all => tab.press_in("Show all", "enter")
+    :onto_ground => point_at(tab, under_marker + vec2(0, -5))
+  }
+
+  wait(200ms)
+}
+
+test "S does what a click does, however the pointer came to be on a marker or off it" {
+  set_time_limit(20m)
+  tab = open_paused_field()
+  tab.press("3")
+  click_at(tab, under_marker)
+
+  // The keys keep their aim when a marker comes up there, and when the pointer is left behind.
+  for key in ["left", "right"] { tab.press(key) }
+  run_until_there_is_a_marker(tab)
+  tab.press("s")
+  expect undo_and_find(tab, [under_marker, middle]) == [under_marker]
+  Shift.onto_marker.make(tab)
+  tab.press("right")
+  for shift in [Shift.zoom_in, Shift.show_all] { shift.make(tab) }
+  tab.press("s")
+  expect undo_and_find(tab, [under_marker, middle]) == [under_marker]
+
+  // Another patch in the middle would now have fewer leaves than one anywhere else.
+  click_at(tab, middle)
+  histories: List<List<Shift>> = [
+    [:onto_marker],
+    [:onto_its_tip],
+    [:onto_marker, :dialog_comes_and_goes],
+    [:onto_ground, :dialog_comes_and_goes],
+    [:onto_marker, :zoom_in, :show_all],
+    [:onto_marker, :zoom_in],
+  ]
+  for shifts in histories {
+    for tool in ["3", "4"] {
+      var outcomes = List<List<Text>>()
+      for is_by_key in [true, false] {
+        tab.press(tool)
+        for shift in shifts { shift.make(tab) }
+        outcomes.push(outcome_of(tab, () => if is_by_key { tab.press("s") } else { click(tab) }))
+        tab.press("3")
+        tab.hover("Aloe")
+        if tab.is_enabled("Zoom out") { Shift.show_all.make(tab) }
+      }
+
+      expect outcomes[0] == outcomes[1]
+    }
+  }
+}
+
+fn click(tab: BrowserTab) {
+  tab.pointer_down()
+  tab.pointer_up()
+}

@@ -95,7 +95,6 @@ view Page() {
     if game.card is some(card) { <ResultCard card={card}/> }
     <ConfirmDialog/>
     <ToastList/>
-    <Tooltips/>
     if @has_gpu == false {
       <p class="no-gpu" role="alert">"This page needs a browser with WebGPU."</p>
     }
@@ -108,6 +107,7 @@ view Field() {
     class="basin"
     on.pointerup={hand.lift(event)}
     on.pointercancel={hand.cancel(event)}
+    on.pointerleave={hand.leave()}
     on.wheel.prevent={hand.turn_wheel(event)}
     on.contextmenu={event.prevent_default()}
   >
@@ -117,8 +117,10 @@ view Field() {
       on.mount={@screen = element}
       on.pointerdown={hand.press(event, :ground)}
       on.pointermove={hand.move(event, :ground)}
-      on.pointerleave={hand.leave()}
+      on.pointerenter={hand.enter(event, :ground)}
     ></canvas>
     <OutbreakMarkers/>
+    // In here, a marker's tooltip counts as part of the marker, for the wheel and for S.
+    <Tooltips/>
   </div>
 }

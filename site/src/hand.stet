@@ -13,13 +13,17 @@ pub type Tool = seeds(Crop) | lens
 // What the pointer is on.
 pub type Surface = ground | marker
 
+// The pixel that's aimed at, by the pointer or by the arrow keys, whichever moved last. The pointer
+// is `away` while it's on a bar or outside the window.
+type Cursor = away | on_ground(Vec2) | on_marker(Vec2) | by_keys(Vec2)
+
 // What's being moved by the pointers that are down.
 type Grip = tool | camera | nothing
 
 pub var tool = Tool.seeds(:grass)
 
 var pointers = Pointers.new()
-var hovered_pixel: Vec2? = none
+var cursor = Cursor.away
 var grip = Grip.nothing
 var stroke = Stroke()
 
@@ -34,7 +38,8 @@ pub fn choose(chosen: Tool) {
 }
 
 pub fn sights() -> Sights? {
-  at = game.camera.place_under(try @hovered_pixel)
+  (:on_ground(aimed) | :by_keys(aimed)) = @cursor else return none
+  at = game.camera.place_under(aimed)
   match @tool {
     :seeds(crop) => Sights.ring(Aim { at, crop, has_leaves: current.world.pasture.in_basket > 0 })
     :lens => Sights.cross(at)
@@ -42,17 +47,23 @@ pub fn sights() -> Sights? {
 }
 
 // The keys take up the aim from the pointer, or else from the middle of the view.
-fn aimed_pixel() -> Vec2 { @hovered_pixel else game.camera.middle() }
+fn aimed_pixel() -> Vec2 {
+  match @cursor {
+    :away => game.camera.middle()
+    :on_ground(at) | :on_marker(at) | :by_keys(at) => at
+  }
+}
 
 // Moves the aim by one cell, in a direction on the screen.
 pub fn nudge(direction: Vec2) {
   place = game.camera.place_beside(aimed_pixel(), direction)
   game.bring_into_view(place)
-  @hovered_pixel = game.camera.pixel_of(place)
+  @cursor = :by_keys(game.camera.pixel_of(place))
 }
 
 // This is a planting of its own, even in the middle of a drag.
 pub fn use_at_aim() {
+  if @cursor is :on_marker(_) { return }
   @stroke = Stroke()
   @has_planted = false
   use_tool(aimed_pixel())
@@ -86,8 +97,15 @@ pub fn move(event: PointerEvent, surface: Surface) {
   }
 }
 
+// A marker or a dialog may come or go under a pointer that's still, which leaves the keys their
+// aim.
+pub fn enter(event: PointerEvent, surface: Surface) {
+  if @cursor is not :by_keys(_) { point(event, surface) }
+}
+
 fn point(event: PointerEvent, surface: Surface) {
-  @hovered_pixel = if surface == :ground { pixel(event.client_x, event.client_y) } else { none }
+  at = pixel(event.client_x, event.client_y)
+  @cursor = if surface == :ground { :on_ground(at) } else { :on_marker(at) }
 }
 
 pub fn lift(event: PointerEvent) {
@@ -100,7 +118,7 @@ pub fn cancel(event: PointerEvent) { @pointers.cancel(event) }
 // Whatever is held down does nothing more until it's pressed again.
 pub fn let_go() { @pointers = Pointers.new() }
 
-pub fn leave() { @hovered_pixel = none }
+pub fn leave() { @cursor = :away }
 
 pub fn turn_wheel(event: PointerEvent) { pan(gestures.wheel(in_window(event), always_zooms: true)) }
 

@@ -234,16 +234,13 @@ test "S does what a click does, however the pointer came to be on a marker or of
   tab.press("3")
   click_at(tab, under_marker)
 
-  // The keys keep their aim when a marker comes up there, and when the pointer is left behind.
+  // The keys keep their aim when a marker comes up there, or slides away and back. A patch there
+  // adds 356 leaves to the 394, where one in the middle would add 480.
   for key in ["left", "right"] { tab.press(key) }
   run_until_there_is_a_marker(tab)
-  tab.press("s")
-  expect undo_and_find(tab, [under_marker, middle]) == [under_marker]
-  Shift.onto_marker.make(tab)
-  tab.press("right")
+  expect outcome_of(tab, () => tab.press("s"))[1] == "750"
   for shift in [Shift.zoom_in, Shift.show_all] { shift.make(tab) }
-  tab.press("s")
-  expect undo_and_find(tab, [under_marker, middle]) == [under_marker]
+  expect outcome_of(tab, () => tab.press("s"))[1] == "750"
 
   // Another patch in the middle would now have fewer leaves than one anywhere else.
   click_at(tab, middle)

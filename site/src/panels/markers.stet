@@ -18,7 +18,10 @@ pub view OutbreakMarkers() {
       style.top="{F64(pixel.y)}px"
       on.pointerdown={hand.press(event, :marker)}
       on.pointermove={hand.move(event, :marker)}
-      on.pointerenter={game.recall(outbreak.number)}
+      on.pointerenter={
+        hand.enter(event, :marker)
+        game.recall(outbreak.number)
+      }
       on.pointerleave={game.recall(none)}
       on.focus={game.recall(outbreak.number)}
       on.blur={game.recall(none)}

@@ -110,3 +110,35 @@ test "every pinch and scroll zooms alike on and off the markers, and no press on
   tab.finger_up()
   expect tab.is_enabled("Undo")
 }
+
+// The reds of the ground under each marker, and of a row of places that no outbreak has stripped.
+fn picture(tab: BrowserTab) -> List<Int> {
+  draw_a_frame(tab)
+  pixels = markers.map(marker => middle_of(tab, marker)) + [(60, 480), (120, 480), (180, 480)]
+  pixels.map(((x, y)) => tab.color_at(css("canvas"), x, y).r)
+}
+
+// How the field looks with no outbreak picked out, and then with each, by the keyboard's focus.
+fn pictures_by_outbreak(tab: BrowserTab) -> List<List<Int>> {
+  var pictures = [picture(tab)].list()
+  for marker in markers {
+    tab.focus(marker)
+    pictures.push(picture(tab))
+  }
+
+  tab.focus("Aloe")
+  expect Set.of(pictures).size == 4
+  pictures
+}
+
+test "each tap on a marker picks out its outbreak or puts it away" {
+  set_time_limit(12m)
+  tab = open_phone_field()
+  pictures = pictures_by_outbreak(tab)
+  for (tapped, picked_out) in [(3, 3), (3, 0), (3, 3), (3, 0), (3, 3), (2, 2)] {
+    tab.tap("Outbreak {tapped}")
+    wait(600ms)
+    expect pictures.find(picture(tab)) == picked_out
+    expect_only_the_wind_has_sown(tab)
+  }
+}

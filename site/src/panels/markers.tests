@@ -142,3 +142,40 @@ test "each tap on a marker picks out its outbreak or puts it away" {
     expect_only_the_wind_has_sown(tab)
   }
 }
+
+type Means = tap | focus | hover | click
+
+test "a tap turns its outbreak on or off whatever came before, and a pinch does neither" {
+  set_time_limit(20m)
+  tab = open_phone_field()
+  pictures = pictures_by_outbreak(tab)
+  squeeze = [
+    Finger { target: "Outbreak 3", from: (271, 446), to: (251, 426) },
+    Finger { target: css("canvas"), from: (171, 346), to: (191, 366) },
+  ]
+
+  for means in Means.all {
+    for earlier in [2, 3] {
+      marker = markers[earlier - 1]
+      match means {
+        :tap => tab.tap(marker)
+        :focus => tab.focus(marker)
+        :hover => tab.hover(marker)
+        :click => tab.click(marker)
+      }
+
+      use_fingers(tab, squeeze)
+      expect pictures.find(picture(tab)) == earlier
+      for picked_out in if earlier == 3 { [0, 3] } else { [3, 0] } {
+        tab.tap("Outbreak 3")
+        expect pictures.find(picture(tab)) == picked_out
+      }
+
+      // Going elsewhere puts it away too.
+      if means is :hover | :click { tab.click("Aloe") } else { tab.tap("Aloe") }
+      if earlier == 3 { expect pictures.find(picture(tab)) == 0 }
+    }
+  }
+
+  expect_only_the_wind_has_sown(tab)
+}

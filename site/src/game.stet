@@ -26,7 +26,7 @@ pub table Pace | rate: F64 {
 pub var pace = Pace.steady
 pub var camera = Camera()
 pub var study: Study? = none
-var recalled_outbreak: Int? = none
+pub var recalled_outbreak: Int? = none
 
 pub data Card { outcome: Outcome, earlier_best: Score? }
 

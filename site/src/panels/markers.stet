@@ -1,11 +1,16 @@
 // A numbered marker stands where each outbreak began. Pointing at one, or giving it the focus,
-// picks out the ground that its outbreak stripped.
+// picks out the ground that its outbreak stripped. A finger can't point, so each tap picks that
+// ground out or puts it away.
 import ../current
 import ../game
 import ../hand
 
 pub view OutbreakMarkers() {
   live outbreaks = current.world.history.outbreaks
+
+  // A tap moves the focus before its click comes, so this is settled as the finger lands. It's none
+  // for a mouse.
+  var tap_picks_out: Bool? = none
 
   for outbreak in @outbreaks {
     pixel = game.camera.pixel_of(outbreak.origin)
@@ -16,13 +21,22 @@ pub view OutbreakMarkers() {
       data-tip="It began here, and {outbreak.peak} marched at its height."
       style.left="{F64(pixel.x)}px"
       style.top="{F64(pixel.y)}px"
-      on.pointerdown={hand.press(event, :marker)}
+      on.pointerdown={
+        hand.press(event, :marker)
+        @tap_picks_out = if event.touch { game.recalled_outbreak != outbreak.number } else { none }
+      }
       on.pointermove={hand.move(event, :marker)}
+      on.click={
+        is_by_key = event.click_count == 0
+        if not is_by_key and @tap_picks_out is some(picks_out) {
+          game.recall(if picks_out { outbreak.number } else { none })
+        }
+      }
       on.pointerenter={
         hand.enter(event, :marker)
-        game.recall(outbreak.number)
+        if not event.touch { game.recall(outbreak.number) }
       }
-      on.pointerleave={game.recall(none)}
+      on.pointerleave={if not event.touch { game.recall(none) }}
       on.focus={game.recall(outbreak.number)}
       on.blur={game.recall(none)}
     >

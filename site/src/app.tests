@@ -7,7 +7,7 @@ import ./soil
 import ./traces { Happening, Trace }
 import ./viewer {
   Survey, Twin, click_at, color_at, count_near, draw_a_frame, figures, is_within, open_field,
-  point_at, window_sizes,
+  point_at, skip_ahead, window_sizes,
 }
 import ./world { World }
 
@@ -177,13 +177,6 @@ test "a rich clump turns them yellow, and they strip the ground around it" {
   draw_a_frame(tab)
   expect color_at(tab, vec2(-30, 37)).brightness() < undimmed - 30
   expect count_near(tab, place, 4, color => color.r > 100) >= 30
-}
-
-// Runs a paused field on at fast forward, and pauses it again. A frame is 24 ticks.
-fn skip_ahead(tab: BrowserTab, seconds: Int) {
-  tab.press("f")
-  wait(250ms * seconds)
-  tab.press("p")
 }
 
 // A marker would catch the pointer, so the keys take the aim the last of the way.

@@ -70,6 +70,13 @@ pub fn middle_of(tab: BrowserTab, target: Str) -> (F64, F64) {
   (box.x + box.width / 2, box.y + box.height / 2)
 }
 
+// Runs a paused field on at fast forward, and pauses it again. A frame is 24 ticks.
+pub fn skip_ahead(tab: BrowserTab, seconds: Int) {
+  tab.press("f")
+  wait(250ms * seconds)
+  tab.press("p")
+}
+
 pub fn pixel_of(place: Vec2) -> (F64, F64) { (444 + F64(place.x) * 6, 358 + F64(place.y) * 6) }
 
 // The test's GPU is slow, so it draws only when there's something to look at.

@@ -22,7 +22,7 @@ pub view Calendar() {
 pub view Advice() {
   live line: Text = advice.for_world(current.world)
 
-  <p class="panel advice">{@line}</p>
+  <p class="panel advice"><span>{@line}</span></p>
 }
 
 pub view Census() {

@@ -101,7 +101,7 @@ view Page() {
   </main>
 }
 
-// The canvas and each marker hear their own presses and moves, so that the hand knows which it's on.
+// The canvas and each marker hear their own presses and moves, to tell the hand which it's on.
 view Field() {
   <div
     class="basin"

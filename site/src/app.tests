@@ -736,6 +736,8 @@ test "the advice has a backing, and the basin stays still when the advice change
   expect tab.has_text(css(".advice.panel"), "A band is recruiting. Feed it on wide grass")
   under_long_advice = window_sizes().map(((width, height)) => survey.basin_in(width, height))
 
+  // Resizing has left the pointer on the field. From a bar, the keys begin in the middle.
+  tab.hover("Wind sows")
   for key in "3 up up up up up".words() { tab.press(key) }
   for direction in ["left", "down", "right"] {
     for _ in 0..12 {

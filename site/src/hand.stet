@@ -97,8 +97,7 @@ pub fn move(event: PointerEvent, surface: Surface) {
   }
 }
 
-// A marker or a dialog may come or go under a pointer that's still, which leaves the keys their
-// aim.
+// A marker or a dialog may come or go under a resting pointer. That leaves the keys their aim.
 pub fn enter(event: PointerEvent, surface: Surface) {
   if @cursor is not :by_keys(_) { point(event, surface) }
 }

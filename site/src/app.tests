@@ -6,8 +6,8 @@ import ./rules/grid { Cell, cell_count }
 import ./soil
 import ./traces { Happening, Trace }
 import ./viewer {
-  Survey, Twin, click_at, color_at, count_near, draw_a_frame, figures, is_within, open_field,
-  point_at, skip_ahead, window_sizes,
+  Device, Survey, Twin, click_at, color_at, count_near, draw_a_frame, figures, is_within,
+  open_field, point_at, skip_ahead, window_sizes,
 }
 import ./world { World }
 
@@ -705,7 +705,7 @@ test "on a small phone the panels leave the basin clear, and on a laptop it's 55
 
 test "in any window the basin just fits between the bars, which have all of their parts" {
   set_time_limit(12m)
-  survey = Survey()
+  survey = Survey(device: each(Device.all))
   for (width, height) in window_sizes() {
     basin = survey.basin_in(width, height)
     panels = survey.tab.bounding_boxes(css(".panel, .advice"))

@@ -154,9 +154,8 @@ pub fn Twin.show_when(edit self, tab: BrowserTab, is_ready: fn(World) -> Bool) {
 // A paused field with two markers in it, from which a test can tell where the basin is drawn.
 pub type Survey { pub readonly tab: BrowserTab, origins: List<Vec2> }
 
-pub fn Survey.new() -> Survey {
-  tab = open_field()
-  tab.click("Wind sows")
+pub fn Survey.new(device: Device = :mouse) -> Survey {
+  tab = open_window(888, 688, device)
   var twin = Twin(true)
   twin.show_when(tab, world => world.history.outbreaks.size == 2)
   tab.press("p")

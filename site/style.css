@@ -19,9 +19,10 @@ canvas { position: fixed; inset: 0; width: 100%; height: 100%; cursor: crosshair
 .overlay { position: fixed; inset: 0; display: flex; flex-direction: column; pointer-events: none; }
 .clearing { position: relative; flex: 1; margin-block: 5px; }
 
+/* The basin would move if a bar changed its height, so the window alone decides a bar's rows and how
+   high they are, and never its words. Where a row is tight, its buttons give way. */
 .bar {
   display: flex;
-  flex-wrap: wrap;
   justify-content: space-between;
   gap: 6px;
   padding: 12px 16px;
@@ -39,13 +40,13 @@ canvas { position: fixed; inset: 0; width: 100%; height: 100%; cursor: crosshair
   pointer-events: auto;
 }
 
-.tools { display: flex; align-items: center; gap: 2px; }
-.tools button { height: 44px; color: inherit; line-height: 1.15; text-align: start; }
+.tools { display: flex; align-items: center; gap: 2px; min-width: 0; }
+.tools button { flex: 0 1 auto; min-width: 0; height: 44px; color: inherit; line-height: 1.15; text-align: start; }
 .tools button[aria-pressed="true"] { color: #1d2412; background: var(--green); }
 .tools svg { width: 20px; height: 20px; }
 .tools small { display: block; color: inherit; font-size: 11px; font-weight: 400; opacity: 0.8; }
 
-.figures { display: flex; align-items: center; gap: 0; text-align: center; }
+.figures { display: flex; flex: none; align-items: center; gap: 0; text-align: center; }
 .figures div { position: relative; min-width: 78px; padding-inline: 10px; }
 .census div { min-width: 66px; }
 .figures dt { color: var(--faded); font-size: 11px; }
@@ -74,7 +75,7 @@ canvas { position: fixed; inset: 0; width: 100%; height: 100%; cursor: crosshair
 .green { color: var(--green); }
 .yellow { color: var(--yellow); }
 
-.calendar { display: block; padding-inline: 14px; }
+.calendar { display: block; flex: none; padding-inline: 14px; }
 .calendar h1 { margin: 0; font-size: 20px; font-weight: 500; line-height: 1.25; }
 .calendar p { margin: 0; color: var(--faded); font-size: 12px; font-variant-numeric: tabular-nums; }
 .calendar span { white-space: nowrap; }
@@ -94,7 +95,9 @@ canvas { position: fixed; inset: 0; width: 100%; height: 100%; cursor: crosshair
   flex: 1 1 0;
   align-self: center;
   align-content: center;
+  min-width: 276px;
   max-width: max-content;
+  max-height: 56px;
   margin-inline: auto;
   padding-inline: 14px;
   font-size: 15px;
@@ -117,30 +120,33 @@ canvas { position: fixed; inset: 0; width: 100%; height: 100%; cursor: crosshair
 
 /* On a narrow screen, the advice gets a line of its own and the tools lose their captions. */
 @media (width < 1100px) {
-  .advice { flex-basis: 100%; order: 1; max-width: none; padding: 3px 6px; font-size: 13px; line-height: 16px; }
+  header.bar { display: grid; grid-template: auto 22px / max-content auto max-content; }
+  .advice { flex-basis: 100%; grid-column: 1 / -1; order: 1; max-width: none; margin: 0; padding: 3px 6px; font-size: 13px; line-height: 16px; }
   .tools small { display: none; }
   .toasts { --toasts-inset: 104px 8px auto auto; }
   .figures div { min-width: 66px; }
 }
 
-/* On a phone, the bars are as thin as they can be. Each row has room for the longest that its text
-   gets, since the basin would move if a bar changed its height. */
+/* On a phone, the bars are as thin as they can be. The rows break by each panel's flex-basis, which
+   has room for the longest that its text gets. */
 @media (width < 840px) or (height < 500px) {
-  .bar { gap: 3px; padding: 4px 4px 0; }
+  .bar, header.bar { display: flex; flex-wrap: wrap; gap: 3px; }
+  header.bar { padding: 4px 4px 0; }
   footer.bar { padding: 0 4px 4px; }
-  .bar .panel { flex-grow: 1; justify-content: space-around; padding: 2px 3px; border-radius: 10px; }
+  .bar .panel { flex-grow: 1; justify-content: space-around; min-width: 0; padding: 2px 3px; border-radius: 10px; }
+  .calendar, .advice { contain: size; }
   .bar .calendar { flex-basis: 226px; align-content: center; padding-inline: 6px; }
   .calendar h1 { font-size: 14px; line-height: 16px; }
   .calendar p { font-size: 10px; line-height: 12px; }
-  .bar .advice { flex-grow: 4; max-width: none; font-size: 12px; line-height: 14px; }
+  .bar .advice { flex-grow: 4; align-self: stretch; max-width: none; min-height: 18px; font-size: min(12px, 2.9vw); line-height: 14px; }
   .tools { gap: 0; }
-  .tools button { height: 34px; min-height: 0; gap: 3px; padding-inline: 5px; font-size: 13px; }
+  .tools button { flex: none; height: 34px; min-height: 0; gap: 3px; padding-inline: 5px; font-size: 13px; }
   .tools svg { width: 16px; height: 16px; }
   .bar .controls { flex: 2 1 136px; padding-inline: 1px; }
-  .controls button { flex: 0 1 26px; width: 22px; min-width: 0; padding-inline: 0; }
+  .controls button { flex: 0 1 26px; width: 22px; padding-inline: 0; }
   .wind { gap: 4px; padding-inline: 2px; font-size: 11px; line-height: 1.15; }
   .bar .figures { flex-basis: 184px; }
-  .bar .food { flex-basis: 230px; }
+  .bar .food { flex-basis: 244px; }
   .figures div { flex: auto; min-width: 0; padding-inline: 2px; }
   .figures div::before { left: -4px; font-size: 12px; }
   .figures dt { font-size: 10px; }
@@ -170,6 +176,6 @@ canvas { position: fixed; inset: 0; width: 100%; height: 100%; cursor: crosshair
 /* Held upright, a small phone has room for the season or the advice only on two lines. */
 @media (width < 390px) {
   .bar .calendar { flex-basis: 160px; min-height: 44px; }
-  .advice { min-height: 32px; }
+  .bar .advice { min-height: 32px; font-size: 12px; }
   .toasts { --toasts-inset: 128px 8px auto auto; }
 }

@@ -47,6 +47,15 @@ test "a double tap on Cancel plants nothing, and leaves the wind on" {
   for _ in 0..2 { click_pixel(tab, :touch_screen, cancel) }
   expect open_dialogs(tab) == 0
   expect_only_the_wind_has_sown(tab)
+
+  // Nor does a double tap outside the journal give a marker the focus, which would dim the field.
+  marker = middle_of(tab, "Outbreak 1")
+  open_dialog(tab, "j")
+  for _ in 0..2 { click_pixel(tab, :touch_screen, marker) }
+  expect open_dialogs(tab) == 0 and not tab.is_focused("Outbreak 1")
+  wait(1s)
+  click_pixel(tab, :touch_screen, marker)
+  expect tab.is_focused("Outbreak 1")
 }
 
 // Aloe takes all round this pixel, which is outside every dialog.

@@ -1,5 +1,7 @@
 # Reviews
 
+Of what's below, two things are still open: the table of seasons cuts off its words on a tablet, and a click plants while the GPU is lost. The rest has been fixed, or the owner has decided it, and README.md has the rules.
+
 ## 2027-01-08, of 1118a92
 
 Places are in paces from the middle of the basin. The page was run in Chromium, with a software GPU and emulated touch.

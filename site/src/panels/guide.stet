@@ -35,7 +35,7 @@ pub view Guide(on.close) {
         " for good. There grass never takes, clover takes only where it's damp, and aloe takes as "
         "before."
       </li>
-      <li>"Point at a numbered marker to see where that outbreak went."</li>
+      <li>"Point at a numbered marker, or tap it, to see where that outbreak went."</li>
       <li>
         "Scroll or pinch to zoom, and drag with the right button or two fingers to look around."
       </li>

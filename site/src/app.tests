@@ -2,13 +2,15 @@ import shading { Vec2, direction, vec2 }
 import test_tabs { BrowserTab, css, open_tab, wait }
 import ./body { Body }
 import ./field
+import ./helpers/layout { Survey, is_within, window_sizes }
+import ./helpers/picture { Color, color_at, count_near, draw_a_frame }
+import ./helpers/pointer { click_at, pixel_of, point_at }
+import ./helpers/readings { figures, food }
+import ./helpers/tabs { Device, open_field, open_paused_field, skip_ahead }
+import ./helpers/twin { Twin }
 import ./rules/grid { Cell, cell_count }
 import ./soil
 import ./traces { Happening, Trace }
-import ./viewer {
-  Device, Survey, Twin, click_at, color_at, count_near, draw_a_frame, figures, is_within,
-  open_field, point_at, skip_ahead, window_sizes,
-}
 import ./world { World }
 
 with test_tabs
@@ -22,7 +24,7 @@ test "a browser with no GPU is told so" {
 
 test "the riverbed is dark and has a stream, the high ground is pale, and the dunes are red" {
   set_time_limit(12m)
-  tab = open_field()
+  tab = open_field(:wind_off)
   draw_a_frame(tab)
   expect color_at(tab, riverbed).brightness() < 70
   expect color_at(tab, high_ground).brightness() > 85
@@ -34,8 +36,8 @@ test "the riverbed is dark and has a stream, the high ground is pale, and the du
 
 test "each insect is drawn in green where it stands" {
   set_time_limit(12m)
-  tab = open_field()
-  var twin = Twin(false)
+  tab = open_field(:wind_off)
+  var twin = Twin(:wind_off)
   twin.show_when(tab, world => world.seconds() > 3)
   calm = twin.world.population.insects.filter(insect => insect.temper.level == 0)
   for insect in calm[..20] {
@@ -45,7 +47,7 @@ test "each insect is drawn in green where it stands" {
 
 test "each crop comes up where it's planted, and comes out of the basket" {
   set_time_limit(12m)
-  tab = open_field()
+  tab = open_field(:wind_off)
   patches = [("Grass", riverbed), ("Clover", vec2(-40, 16)), ("Aloe", vec2(40, -20))]
   draw_a_frame(tab)
   for (_, place) in patches {
@@ -58,7 +60,7 @@ test "each crop comes up where it's planted, and comes out of the basket" {
   }
 
   // The three patches have 172, 232 and 480 leaves.
-  expect tab.texts(css(".food dd")) == ["10,116", "884", "884", "0"]
+  expect food(tab) == ["10,116", "884", "884", "0"]
   wait(1s)
   draw_a_frame(tab)
   for (_, place) in patches {
@@ -68,19 +70,19 @@ test "each crop comes up where it's planted, and comes out of the basket" {
 
 test "a drag lays patches side by side" {
   set_time_limit(12m)
-  tab = open_field()
+  tab = open_field(:wind_off)
   tab.click("Aloe")
   wait(400ms)
   point_at(tab, vec2(0, 0))
   tab.pointer_down()
   for x in 1..=13 { point_at(tab, vec2(F32(x), 0)) }
   tab.pointer_up()
-  expect tab.texts(css(".food dd"))[1] == "1,262"
+  expect food(tab)[1] == "1,262"
 }
 
 test "a quick drag leaves no gaps" {
   set_time_limit(12m)
-  tab = open_field()
+  tab = open_field(:wind_off)
   tab.click("Aloe")
   wait(400ms)
   point_at(tab, vec2(-30, 0))
@@ -89,15 +91,15 @@ test "a quick drag leaves no gaps" {
   tab.pointer_up()
 
   // That's twelve patches, 5.44 paces apart.
-  expect tab.texts(css(".food dd"))[1] == "4,774"
+  expect food(tab)[1] == "4,774"
 }
 
 test "the keys alone can aim and plant" {
   set_time_limit(12m)
-  tab = open_field()
+  tab = open_field(:wind_off)
   wait(400ms)
   for key in "3 right right right right right up up s".words() { tab.press(key) }
-  expect tab.texts(css(".food dd"))[1] == "480"
+  expect food(tab)[1] == "480"
 
   // The ring is moved aside, since it tints what's under it.
   for _ in 0..5 { tab.press("left") }
@@ -115,7 +117,7 @@ test "the keys alone can aim and plant" {
 test "the keys can do what a click does, with any tool and out of sight of a zoomed view" {
   set_time_limit(12m)
   tool = each("1", "2", "3", "4")
-  (by_mouse, by_keys) = (open_field(), open_field())
+  (by_mouse, by_keys) = (open_field(:wind_off), open_field(:wind_off))
   for tab in [by_mouse, by_keys] {
     tab.press("p")
     tab.press(tool)
@@ -137,7 +139,7 @@ test "the keys can do what a click does, with any tool and out of sight of a zoo
 
 test "the ring under the pointer is pale where the crop would take, and red where it wouldn't" {
   set_time_limit(12m)
-  tab = open_field()
+  tab = open_field(:wind_off)
   draw_a_frame(tab)
   (damp, dry) = (color_at(tab, riverbed), color_at(tab, high_ground))
   point_at(tab, riverbed)
@@ -152,7 +154,7 @@ test "the ring under the pointer is pale where the crop would take, and red wher
 
 test "a rich clump turns them yellow, and they strip the ground around it" {
   set_time_limit(12m)
-  tab = open_field()
+  tab = open_field(:wind_off)
   draw_a_frame(tab)
   place = vec2(-36, -12)
   expect count_near(tab, place, 5, color => color.is_swarm_yellow() or color.is_raw_clay()) == 0
@@ -168,7 +170,7 @@ test "a rich clump turns them yellow, and they strip the ground around it" {
   expect count_near(tab, place * -1, 7, color => color.is_raw_clay()) == 0
 
   expect tab.texts(css(".marker")) == ["1"]
-  (marker, (x, y)) = (tab.bounding_box(css(".marker")), viewer.pixel_of(place))
+  (marker, (x, y)) = (tab.bounding_box(css(".marker")), pixel_of(place))
   expect (marker.x - x).abs() < 45 and (marker.y - y).abs() < 45
 
   // Pointing at the marker dims all but the ground that this outbreak stripped.
@@ -187,9 +189,7 @@ fn aim_under_marker(tab: BrowserTab, place: Vec2) {
 
 test "a scar stays red until the rain, and then turns gray" {
   set_time_limit(12m)
-  tab = open_field()
-  tab.press("p")
-  wait(400ms)
+  tab = open_paused_field(:wind_off)
   tab.press("3")
   click_at(tab, vec2(-36, -12))
   point_at(tab, high_ground)
@@ -210,7 +210,7 @@ test "a scar stays red until the rain, and then turns gray" {
 
   aim_under_marker(tab, place)
   for key in ["1", "s"] { tab.press(key) }
-  expect tab.texts(css(".basket dd")) == ["11,000"]
+  expect food(tab)[0] == "11,000"
 }
 
 type Ground = unspoilt | scarred | barren
@@ -220,7 +220,7 @@ fn ground_of(world: World, cell: Cell) -> Ground {
   if world.history.wear.footfalls[cell] >= 44 { :scarred } else { :unspoilt }
 }
 
-fn Ground.seen_in(color: viewer.Color) -> Ground {
+fn Ground.seen_in(color: Color) -> Ground {
   if color.r * 10 > color.g * 16 { :scarred } else if color.is_gray() { :barren } else { :unspoilt }
 }
 
@@ -238,20 +238,14 @@ fn open_places(world: World, ground: Ground, is_damp: Bool) -> List<Vec2> {
 
 test "barren, scarred and unspoilt ground each have their own color, and are darker where damp" {
   set_time_limit(12m)
-  tab = open_field()
-  tab.press("p")
-  wait(400ms)
-  tab.click("Wind sows")
-  skip_ahead(tab, 220)
-  draw_a_frame(tab)
-  var twin = World(1)
-  while twin.seconds() < 220 { twin.step() }
-  expect tab.texts(css(".basket dd")) == [twin.pasture.in_basket.with_commas()]
+  tab = open_paused_field(:wind_on)
+  var twin = Twin(:wind_on)
+  twin.show_after(tab, 220)
 
   for ground in Ground.all {
     var brightness = List<Int>()
     for is_damp in [false, true] {
-      places = open_places(twin, ground, is_damp)
+      places = open_places(twin.world, ground, is_damp)
       colors = List.filled_by(20, k => color_at(tab, places[k * places.size / 20]))
 
       // An insect or a stone may be in the way.
@@ -265,27 +259,21 @@ test "barren, scarred and unspoilt ground each have their own color, and are dar
 
 test "a late band leaves pale tracks on barren ground, which fade, and it still looks barren" {
   set_time_limit(20m)
-  tab = open_field()
-  tab.press("p")
-  wait(400ms)
-  tab.click("Wind sows")
-  skip_ahead(tab, 4 * 120 + 56)
-  draw_a_frame(tab)
-  var twin = World(1)
-  while twin.seconds() < 4 * 120 + 56 { twin.step() }
-  expect tab.texts(css(".basket dd")) == [twin.pasture.in_basket.with_commas()]
+  tab = open_paused_field(:wind_on)
+  var twin = Twin(:wind_on)
+  twin.show_after(tab, 4 * 120 + 56)
   stripped = List
     .filled_by(cell_count, cell => Cell(cell))
-    .filter(cell => twin.history.footprints[12].footfalls[cell] >= 44)
-  expect (stripped.size, stripped.count(cell => twin.barrens.has(cell))) == (182, 166)
+    .filter(cell => twin.world.history.footprints[12].footfalls[cell] >= 44)
+  expect (stripped.size, stripped.count(cell => twin.world.barrens.has(cell))) == (182, 166)
 
   // Outbreak 13's band crossed the first two sets of places, and nobody has lately crossed the
   // last.
   var brightness = List<Int>()
   ages: List<(F32, F32)> = [(0, 6), (12, 30), (60, 600)]
   for (least, most) in ages {
-    places = open_places(twin, :barren, true).filter(place => {
-      age = twin.seconds() - twin.history.tracks[field.cell_at(place)].seconds
+    places = open_places(twin.world, :barren, true).filter(place => {
+      age = twin.world.seconds() - twin.world.history.tracks[field.cell_at(place)].seconds
       least <= age < most and (age >= 60 or stripped.has(field.cell_at(place)))
     })
 
@@ -299,10 +287,7 @@ test "a late band leaves pale tracks on barren ground, which fade, and it still 
 
 test "the ring is red where barren ground would refuse the crop, and pale where it wouldn't" {
   set_time_limit(12m)
-  tab = open_field()
-  tab.press("p")
-  wait(400ms)
-  tab.click("Wind sows")
+  tab = open_paused_field(:wind_on)
   skip_ahead(tab, 120)
   draw_a_frame(tab)
   (damp, dry) = (vec2(-27, -15), vec2(45, -25))
@@ -324,9 +309,7 @@ test "the ring is red where barren ground would refuse the crop, and pale where 
 
 test "each of two distant bands has its own marker, stripped ground and entry" {
   set_time_limit(12m)
-  tab = open_field()
-  tab.press("p")
-  wait(400ms)
+  tab = open_paused_field(:wind_off)
   tab.click("Aloe")
   (west, east) = (vec2(-45, 0), vec2(45, 0))
   for clump in [west, east] { click_at(tab, clump) }
@@ -337,7 +320,7 @@ test "each of two distant bands has its own marker, stripped ground and entry" {
   expect tab.texts(css(".marker.raging")) == ["1", "2"]
 
   for (name, own, other) in [("Outbreak 1", west, east), ("Outbreak 2", east, west)] {
-    (marker, (x, y)) = (tab.bounding_box(name), viewer.pixel_of(own))
+    (marker, (x, y)) = (tab.bounding_box(name), pixel_of(own))
     (across, down) = (marker.x + marker.width / 2 - x, marker.y + marker.height / 2 - y)
     expect (across * across + down * down).sqrt() < 8 * 6
 
@@ -357,23 +340,22 @@ test "each of two distant bands has its own marker, stripped ground and entry" {
 
 test "the wind sows until the player plants" {
   set_time_limit(12m)
-  tab = open_field()
-  tab.click("Wind sows")
+  tab = open_field(:wind_on)
   wait(2s)
-  expect tab.texts(css(".basket dd")) != ["11,000"]
+  expect food(tab)[0] != "11,000"
 
   click_at(tab, vec2(-73, -41))
   expect tab.is_checked("Wind sows")
 
   click_at(tab, riverbed)
-  left = tab.texts(css(".basket dd"))
+  left = food(tab)[0]
   wait(10s)
-  expect not tab.is_checked("Wind sows") and tab.texts(css(".basket dd")) == left
+  expect not tab.is_checked("Wind sows") and food(tab)[0] == left
 }
 
 test "the top bar follows a season in which nothing is planted" {
   set_time_limit(12m)
-  tab = open_field()
+  tab = open_field(:wind_off)
   expect tab.texts(css(".census dd")) == ["330", "0", "0", "0"]
   wait(55.8s)
   expect tab.is_visible("Season 1 of 4 · The kind year · rain in 1:05")
@@ -393,15 +375,14 @@ fn young_trace(world: World, happening: Happening) -> Trace? {
   world.traces.all.first_where(trace => trace.happening == happening and 0.1 < trace.age < 0.4)
 }
 
-fn colors_around(tab: BrowserTab, center: Vec2, radius: F32) -> List<viewer.Color> {
+fn colors_around(tab: BrowserTab, center: Vec2, radius: F32) -> List<Color> {
   List.filled_by(20, k => color_at(tab, center + direction(F32(k) * 0.314) * radius))
 }
 
 test "a bump sparks, joining sends out a yellow ring, and calming a pale blue one" {
   set_time_limit(12m)
-  tab = open_field()
-  tab.click("Wind sows")
-  var twin = Twin(true)
+  tab = open_field(:wind_on)
+  var twin = Twin(:wind_on)
   for happening in [Happening.bump, Happening.joining, Happening.calming] {
     twin.show_when(tab, world => young_trace(world, happening) is not none)
     trace = young_trace(twin.world, happening) else panic("the twin ran until there was one")
@@ -418,15 +399,15 @@ test "a bump sparks, joining sends out a yellow ring, and calming a pale blue on
 
     pasture = twin.world.pasture
     accounts = [pasture.in_basket, pasture.planted, pasture.standing(), pasture.eaten]
-    expect tab.texts(css(".food dd")) == accounts.map(leaves => leaves.with_commas())
+    expect food(tab) == accounts.map(leaves => leaves.with_commas())
     expect tab.texts(css(".census .yellow dd")) == ["{twin.world.population.marching()}"]
   }
 }
 
 test "a starved insect leaves a gray husk" {
   set_time_limit(12m)
-  tab = open_field()
-  var twin = Twin(false)
+  tab = open_field(:wind_off)
+  var twin = Twin(:wind_off)
   twin.show_when(tab, world => world.population.insects.is_empty())
   for husk in twin.world.traces.all.filter(trace => trace.happening == :death).reversed()[..10] {
     color = color_at(tab, husk.figure.at + husk.figure.facing * 0.2)
@@ -436,8 +417,7 @@ test "a starved insect leaves a gray husk" {
 
 test "rain splashes at the end of a season, and the swarm flies off over the dunes" {
   set_time_limit(12m)
-  tab = open_field()
-  tab.click("Wind sows")
+  tab = open_field(:wind_on)
   eastern_dunes = List.filled_by(120, k => vec2(73, F32(k) * 0.5 - 40))
   wait(119s)
   draw_a_frame(tab)
@@ -452,7 +432,7 @@ test "rain splashes at the end of a season, and the swarm flies off over the dun
 
 test "a pinch zooms in on the field, and plants nothing" {
   set_time_limit(12m)
-  tab = open_field()
+  tab = open_field(:wind_off)
   wait(400ms)
   tab.click("Aloe")
   click_at(tab, vec2(0, 0))
@@ -469,13 +449,13 @@ test "a pinch zooms in on the field, and plants nothing" {
 
   // The clump's edge is now about twenty of the old paces from the middle.
   expect count_near(tab, vec2(10, 0), 4, color => color.is_plant_green()) > 12
-  expect tab.texts(css(".food dd"))[1] == "480"
+  expect food(tab)[1] == "480"
 }
 
 test "the lens follows one insect, and shows its own record" {
   set_time_limit(12m)
-  tab = open_field()
-  var twin = Twin(false)
+  tab = open_field(:wind_off)
+  var twin = Twin(:wind_off)
   twin.show_when(tab, _ => true)
   picked =
     copy twin.world.population.insects.min_by(insect => insect.body.at.length()) else panic("none")
@@ -499,14 +479,14 @@ test "the lens follows one insect, and shows its own record" {
 
 test "the journal starts empty, and then has the first season and its outbreak" {
   set_time_limit(12m)
-  tab = open_field()
+  tab = open_field(:wind_off)
   tab.click("Field journal")
   expect tab.is_visible("The first season isn't over yet.")
     and tab.is_visible("There have been none.")
   tab.click("Back to the field")
 
   tab.click("Wind sows")
-  var twin = Twin(true)
+  var twin = Twin(:wind_on)
   twin.show_when(tab, world => world.seconds() > 121)
   tab.click("Field journal")
   (report, outbreak) = (twin.world.reports[0], twin.world.history.outbreaks[0])
@@ -521,7 +501,7 @@ test "the journal starts empty, and then has the first season and its outbreak" 
 
 test "time can be stopped and hurried, and waits while the guide is open" {
   set_time_limit(12m)
-  tab = open_field()
+  tab = open_field(:wind_off)
   tab.press("f")
   wait(2.4s)
   tab.click("Pause")
@@ -554,7 +534,7 @@ test "a key that's held leaves the controls as one press does" {
 
 test "starting over clears the field, even while an outbreak is picked out" {
   set_time_limit(12m)
-  tab = open_field()
+  tab = open_field(:wind_off)
   wait(400ms)
   tab.press("3")
   click_at(tab, riverbed)
@@ -563,24 +543,24 @@ test "starting over clears the field, even while an outbreak is picked out" {
   tab.press("r")
   tab.click("New field")
   wait(400ms)
-  expect tab.texts(css(".food dd")) == ["11,000", "0", "0", "0"] and tab.count(css(".marker")) == 0
+  expect food(tab) == ["11,000", "0", "0", "0"] and tab.count(css(".marker")) == 0
 }
 
 test "thinking better of starting over keeps the field" {
   set_time_limit(12m)
-  tab = open_field()
+  tab = open_field(:wind_off)
   wait(400ms)
   tab.press("3")
   click_at(tab, riverbed)
   tab.press("r")
   tab.click("Cancel")
   wait(400ms)
-  expect tab.texts(css(".food dd"))[..2] == ["10,520", "480"]
+  expect food(tab)[..2] == ["10,520", "480"]
 }
 
 test "when the four years come round again, the field still has its history" {
   set_time_limit(12m)
-  tab = open_field()
+  tab = open_field(:wind_off)
   wait(400ms)
   tab.press("3")
   place = vec2(-36, -12)
@@ -591,7 +571,7 @@ test "when the four years come round again, the field still has its history" {
   wait(2s)
   tab.press("p")
   expect tab.has_text(css(".calendar p"), "Season 5 · The kind year")
-  expect tab.texts(css(".food dd")) == ["11,000", "480", "0", "480"]
+  expect food(tab) == ["11,000", "480", "0", "480"]
 
   // Its ground stays bright while the rest is dimmed.
   tab.hover("Outbreak 1")
@@ -605,7 +585,7 @@ test "when the four years come round again, the field still has its history" {
 
 test "the world waits behind the question, and after Cancel goes on at the pace that it had" {
   set_time_limit(12m)
-  tab = open_field()
+  tab = open_field(:wind_off)
   wait(400ms)
   tab.press("3")
   click_at(tab, riverbed)
@@ -630,7 +610,7 @@ test "the world waits behind the question, and after Cancel goes on at the pace 
 test "nothing changes behind any command's dialog, whatever the wind, the hand and the keys do" {
   set_time_limit(12m)
   is_dragging = each(false, true)
-  tab = open_field()
+  tab = open_field(:wind_off)
   tab.press("f")
   var dialogs = 0
   for command in commands.Command.all {
@@ -666,7 +646,7 @@ test "nothing changes behind any command's dialog, whatever the wind, the hand a
 
 test "the field outlasts the loss of the GPU" {
   set_time_limit(12m)
-  tab = open_field()
+  tab = open_field(:wind_off)
   wait(400ms)
   tab.click("Aloe")
   click_at(tab, riverbed)
@@ -678,7 +658,7 @@ test "the field outlasts the loss of the GPU" {
 
 test "on a phone the field stands on end, and a plant comes up under the finger" {
   set_time_limit(12m)
-  tab = open_field()
+  tab = open_field(:wind_off)
   tab.resize(390, 800)
   wait(400ms)
   tab.click("Aloe")
@@ -767,9 +747,8 @@ test "the basin stays still, and the season's line whole, as the years go by" {
 
 test "a jostled insect's hind legs turn orange, and a plant is gone once it's eaten" {
   set_time_limit(12m)
-  tab = open_field()
-  tab.click("Wind sows")
-  var twin = Twin(true)
+  tab = open_field(:wind_on)
+  var twin = Twin(:wind_on)
   twin.show_when(tab, world => world.seconds() > 2)
   sown = copy twin.world.pasture.leaves
   twin.show_when(tab, world => near_to_joining(world).size >= 10)

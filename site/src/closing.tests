@@ -1,10 +1,11 @@
 import random
 import shading { direction, vec2 }
 import test_tabs { BrowserTab, css, wait }
-import ./viewer {
-  Device, click_at, click_pixel, expect_only_the_wind_has_sown, food, middle_of, open_paused_field,
-  open_phone_field, press_pixel, release,
+import ./helpers/pointer {
+  click_at, click_here, click_pixel, middle_of, press_pixel, release, slide,
 }
+import ./helpers/readings { expect_only_the_wind_has_sown, food }
+import ./helpers/tabs { Device, open_paused_field, open_phone_field }
 
 with test_tabs
 
@@ -12,7 +13,7 @@ fn open_dialogs(tab: BrowserTab) -> Int { tab.count(css("dialog[open]")) }
 
 test "a double click on a dialog's button plants nothing, but a click elsewhere or later does" {
   set_time_limit(12m)
-  tab = open_paused_field()
+  tab = open_paused_field(:wind_off)
   tab.click("Aloe")
   click_at(tab, vec2(-36, -12))
   tab.click("Field journal")
@@ -29,8 +30,7 @@ test "a double click on a dialog's button plants nothing, but a click elsewhere 
   tab.click("Field journal")
   tab.click("Back to the field")
   wait(1s)
-  tab.pointer_down()
-  tab.pointer_up()
+  click_here(tab)
   expect food(tab)[1] == "877"
 
   tab.click("Start over")
@@ -83,7 +83,7 @@ fn beside(pixel: (F64, F64), distance: F64, turns: F64) -> (F64, F64) {
 
 test "after a dialog closes, a press plants unless it's within half a second and 30 pixels" {
   set_time_limit(20m)
-  tab = open_paused_field()
+  tab = open_paused_field(:wind_off)
   tab.press("3")
   var rng = random.new(2)
   presses: List<(Int, F64)> = [(0, 0), (500, 29), (501, 0), (0, 32)]
@@ -109,16 +109,9 @@ test "after a dialog closes, a press plants unless it's within half a second and
   }
 }
 
-fn slide(tab: BrowserTab, device: Device, to: (F64, F64)) {
-  match device {
-    :mouse => tab.point_at(css("canvas"), to.0, to.1)
-    :touch_screen => tab.finger_move(css("canvas"), to.0, to.1)
-  }
-}
-
 test "the gesture that closes a dialog works no control behind it, and its pinch plants nothing" {
   set_time_limit(20m)
-  tab = open_paused_field()
+  tab = open_paused_field(:wind_off)
   tab.press("3")
   var rng = random.new(3)
   for device in Device.all {
@@ -144,7 +137,7 @@ test "the gesture that closes a dialog works no control behind it, and its pinch
   click_pixel(tab, :touch_screen, outside)
   press_pixel(tab, :touch_screen, outside)
   tab.finger_down(css("canvas"), 200, 358, finger: 2)
-  tab.finger_move(css("canvas"), 400, 358, finger: 2)
+  slide(tab, :touch_screen, (400, 358), finger: 2)
   for finger in 1..=2 { tab.finger_up(finger: finger) }
   expect food(tab)[1] == "0" and tab.is_enabled("Zoom out")
 }
@@ -155,7 +148,7 @@ fn controls(tab: BrowserTab) -> (List<Text>, Bool, Int) {
 
 test "only a click that closes a dialog holds a press back, and never from the next dialog" {
   set_time_limit(12m)
-  tab = open_paused_field()
+  tab = open_paused_field(:wind_off)
   tab.press("3")
   for key in ["escape", "enter"] {
     open_dialog(tab, "j")
@@ -174,8 +167,7 @@ test "only a click that closes a dialog holds a press back, and never from the n
   }
 
   // Nor does it hold back the keys.
-  tab.pointer_down()
-  tab.pointer_up()
+  click_here(tab)
   tab.press_in("Wind sows", "space")
   expect food(tab)[1] == "0" and tab.is_checked("Wind sows")
 }
@@ -183,7 +175,7 @@ test "only a click that closes a dialog holds a press back, and never from the n
 test "a double click that closes the result's card plants nothing" {
   set_time_limit(20m)
   starts_over = each(false, true)
-  tab = open_paused_field()
+  tab = open_paused_field(:wind_off)
   tab.press("3")
   click_at(tab, vec2(-36, -12))
   tab.press("f")
@@ -196,7 +188,6 @@ test "a double click that closes the result's card plants nothing" {
   tab.double_click(if starts_over { css(".confirm button", text: "New field") } else { "Play on" })
   expect open_dialogs(tab) == 0 and food(tab)[0] == "11,000"
   wait(510ms)
-  tab.pointer_down()
-  tab.pointer_up()
+  click_here(tab)
   expect food(tab)[0] != "11,000"
 }

@@ -1,8 +1,9 @@
 import shading { Vec2, vec2 }
-import test_tabs { BrowserTab, css, wait }
-import ./viewer {
-  Color, click_at, color_at, draw_a_frame, food, open_field, open_paused_field, point_at,
-}
+import test_tabs { BrowserTab, css, open_tab, wait }
+import ./helpers/picture { Color, color_at, draw_a_frame }
+import ./helpers/pointer { click_at, click_here, pixel_of, point_at }
+import ./helpers/readings { food }
+import ./helpers/tabs { open_field, open_paused_field }
 
 with test_tabs
 
@@ -22,7 +23,7 @@ fn picture_around(tab: BrowserTab, center: Vec2) -> List<Color> {
 
 test "U takes back a click while paused, and the ground is drawn bare, but not behind a dialog" {
   set_time_limit(12m)
-  tab = open_paused_field()
+  tab = open_paused_field(:wind_off)
   place = vec2(-36, -12)
   bare = picture_around(tab, place)
   expect tab.is_disabled("Undo")
@@ -43,7 +44,7 @@ test "U takes back a click while paused, and the ground is drawn bare, but not b
 
 test "Undo passes over a click that planted nothing, and the grass under an aloe shows again" {
   set_time_limit(12m)
-  tab = open_paused_field()
+  tab = open_paused_field(:wind_off)
   place = vec2(-27, -15)
   plant_at(tab, "Grass", place)
   grass = picture_around(tab, place)
@@ -72,7 +73,7 @@ fn start_over(tab: BrowserTab) {
 // These share a tab, since opening one with a GPU takes far longer than any of them.
 test "a whole drag, a click and a press of S are each one planting, and a new field has none" {
   set_time_limit(12m)
-  tab = open_paused_field()
+  tab = open_paused_field(:wind_off)
   tab.click("Clover")
   point_at(tab, vec2(-29, -11))
   tab.pointer_down()
@@ -115,8 +116,7 @@ test "a whole drag, a click and a press of S are each one planting, and a new fi
 
 test "Undo leaves the wind's sowing and its switch alone, and the card still comes" {
   set_time_limit(20m)
-  tab = open_field()
-  tab.click("Wind sows")
+  tab = open_field(:wind_on)
   wait(10s)
   tab.press("p")
   sown = food(tab)
@@ -134,7 +134,7 @@ test "Undo leaves the wind's sowing and its switch alone, and the card still com
 
 test "Undo works while the field runs, until the rain" {
   set_time_limit(12m)
-  tab = open_field()
+  tab = open_field(:wind_off)
   wait(90s)
   expect tab.texts(css(".census dd")) == ["0", "0", "0", "330"]
   plant_at(tab, "Clover", vec2(-27, -15))
@@ -152,7 +152,7 @@ test "Undo works while the field runs, until the rain" {
 }
 
 test "the guide lists Undo and its key" {
-  tab = test_tabs.open_tab("/")
+  tab = open_tab("/")
   tab.click("How to play")
   keys = tab.texts(css("dialog :is(dt, dd)"))
   expect keys.find("Undo") is some(at) and keys[at + 1] == "U"
@@ -167,7 +167,7 @@ fn run_until_there_is_a_marker(tab: BrowserTab) {
   tab.press("p")
   wait(30s)
   tab.press("p")
-  (box, (x, y)) = (tab.bounding_box("Outbreak 1"), viewer.pixel_of(under_marker))
+  (box, (x, y)) = (tab.bounding_box("Outbreak 1"), pixel_of(under_marker))
   expect box.x < x < box.x + box.width and box.y < y < box.y + box.height
 }
 
@@ -180,7 +180,7 @@ fn undo_and_find(tab: BrowserTab, places: [Vec2]) -> List<Vec2> {
 
 test "S uses the middle from a bar, plants nothing on a marker, and follows the arrows from there" {
   set_time_limit(12m)
-  tab = open_paused_field()
+  tab = open_paused_field(:wind_off)
   tab.click("Aloe")
   tab.press("s")
   expect food(tab)[1] == "480" and undo_and_find(tab, [middle]) == [middle]
@@ -230,7 +230,7 @@ fn Shift.make(self, tab: BrowserTab) {
 
 test "S does what a click does, however the pointer came to be on a marker or off it" {
   set_time_limit(20m)
-  tab = open_paused_field()
+  tab = open_paused_field(:wind_off)
   tab.press("3")
   click_at(tab, under_marker)
 
@@ -258,7 +258,12 @@ test "S does what a click does, however the pointer came to be on a marker or of
       for is_by_key in [true, false] {
         tab.press(tool)
         for shift in shifts { shift.make(tab) }
-        outcomes.push(outcome_of(tab, () => if is_by_key { tab.press("s") } else { click(tab) }))
+        outcomes.push(outcome_of(tab, () => if is_by_key {
+          tab.press("s")
+        } else {
+          click_here(tab)
+        }))
+
         tab.press("3")
         tab.hover("Aloe")
         if tab.is_enabled("Zoom out") { Shift.show_all.make(tab) }
@@ -267,9 +272,4 @@ test "S does what a click does, however the pointer came to be on a marker or of
       expect outcomes[0] == outcomes[1]
     }
   }
-}
-
-fn click(tab: BrowserTab) {
-  tab.pointer_down()
-  tab.pointer_up()
 }

@@ -1,5 +1,7 @@
 import test_tabs { BoundingBox, BrowserTab, css, wait }
-import ../viewer { Device, food, is_within, open_window, skip_ahead, window_sizes }
+import ../helpers/layout { is_within, window_sizes }
+import ../helpers/readings { food }
+import ../helpers/tabs { Device, open_window, skip_ahead }
 
 with test_tabs
 

@@ -1,7 +1,10 @@
 import shading { vec2 }
 import test_tabs { BrowserTab, css, open_tab, wait }
 import ../best
-import ../viewer { click_at, figures, is_within, open_field, point_at, window_sizes }
+import ../helpers/layout { is_within, window_sizes }
+import ../helpers/pointer { click_at, click_here, point_at }
+import ../helpers/readings { figures, food }
+import ../helpers/tabs { open_field, open_paused_field }
 
 with test_tabs
 
@@ -9,9 +12,7 @@ const card = ".result[open]"
 
 // One aloe is all that's planted, before any tick, so the score will be 0.
 fn open_doomed_field() -> BrowserTab {
-  tab = open_field()
-  tab.press("p")
-  wait(400ms)
+  tab = open_paused_field(:wind_off)
   tab.press("3")
   click_at(tab, vec2(-36, -12))
   tab
@@ -94,13 +95,12 @@ test "no tick of season 5 has run behind the card, and only its buttons or Escap
 
   // This is outside the card.
   tab.point_at(css(card), -40, 20)
-  tab.pointer_down()
-  tab.pointer_up()
+  click_here(tab)
   for command in commands.Command.all { tab.press(command.keys) }
   for key in ["enter", "space"] { tab.press(key) }
   wait(1s)
   expect tab.count(css("dialog[open]")) == 1 and tab.count(css(card)) == 1
-  expect figures(tab) == before and tab.texts(css(".basket dd")) == ["11,000"]
+  expect figures(tab) == before and food(tab)[0] == "11,000"
 
   tab.click("New field")
   tab.press("escape")
@@ -110,7 +110,7 @@ test "no tick of season 5 has run behind the card, and only its buttons or Escap
   tab.press("escape")
   wait(1s)
   expect tab.count(css(card)) == 0 and clock(tab) == "Season 5 · The kind year · rain in 1:56"
-  expect tab.texts(css(".basket dd")) != ["11,000"]
+  expect food(tab)[0] != "11,000"
 
   // The best couldn't be saved, and lasts for the visit.
   tab.press("j")
@@ -167,7 +167,7 @@ fn expect_compact_seasons(tab: BrowserTab) {
 
 test "on a phone each season is one thin row with no sorting, and the fullest card shows them" {
   set_time_limit(20m)
-  tab = open_field()
+  tab = open_field(:wind_off)
   tab.store(:local, best.key, "100")
   tab.press("s")
   tab.click("Wind sows")
@@ -195,8 +195,7 @@ test "on a phone each season is one thin row with no sorting, and the fullest ca
 
 test "left to the wind, the field passes its fourth rain with no card, and saves no best" {
   set_time_limit(20m)
-  tab = open_field()
-  tab.click("Wind sows")
+  tab = open_field(:wind_on)
   tab.press("f")
   wait(122s)
   expect tab.count(css(card)) == 0
@@ -210,7 +209,7 @@ test "left to the wind, the field passes its fourth rain with no card, and saves
 
 test "a new best counts though the page is closed with its card still open" {
   set_time_limit(20m)
-  tab = open_field()
+  tab = open_field(:wind_off)
   tab.store(:local, best.key, "100")
   tab.press("s")
   tab.click("Wind sows")

@@ -1,6 +1,9 @@
 import random
 import test_tabs { BrowserTab, css, wait }
-import ../viewer { draw_a_frame, expect_only_the_wind_has_sown, middle_of, open_phone_field }
+import ../helpers/picture { draw_a_frame }
+import ../helpers/pointer { click_pixel, middle_of, slide }
+import ../helpers/readings { expect_only_the_wind_has_sown }
+import ../helpers/tabs { open_phone_field }
 
 with test_tabs
 
@@ -12,13 +15,9 @@ fn Finger.land(self, tab: BrowserTab, number: Int) {
   tab.finger_down(@target, @from.0 - box.x, @from.1 - box.y, finger: number)
 }
 
-fn Finger.slide(self, tab: BrowserTab, number: Int) {
-  tab.finger_move(css("canvas"), @to.0, @to.1, finger: number)
-}
-
 fn use_fingers(tab: BrowserTab, fingers: [Finger]) {
   for k, finger in fingers { finger.land(tab, k + 1) }
-  for k, finger in fingers { finger.slide(tab, k + 1) }
+  for k, finger in fingers { slide(tab, :touch_screen, finger.to, finger: k + 1) }
   for k in 0..fingers.size { tab.finger_up(finger: k + 1) }
 }
 
@@ -100,14 +99,13 @@ test "every pinch and scroll zooms alike on and off the markers, and no press on
     use_fingers(tab, [Finger { target: marker, from, to }])
     tab.click(marker)
     tab.pointer_down()
-    tab.point_at(css("canvas"), to.0, to.1)
+    slide(tab, :mouse, to)
     tab.pointer_up()
     expect_only_the_wind_has_sown(tab)
   }
 
   // The markers have left no finger behind, which would make a pinch of the next tap.
-  tab.finger_down(css("canvas"), 200, 400)
-  tab.finger_up()
+  click_pixel(tab, :touch_screen, (200, 400))
   expect tab.is_enabled("Undo")
 }
 

@@ -1,71 +1,16 @@
 import shading { Vec2, direction, vec2 }
-import test_tabs { BrowserTab, css, open_tab, wait }
-import ./body { Body }
-import ./field
+import test_tabs { css, open_tab, wait }
 import ./helpers/layout { Survey, is_within, window_sizes }
-import ./helpers/picture { Color, color_at, count_near, draw_a_frame }
-import ./helpers/pointer { click_at, pixel_of, point_at }
+import ./helpers/picture { color_at, count_near, draw_a_frame }
+import ./helpers/pointer { click_at, high_ground, pixel_of, point_at, riverbed }
 import ./helpers/readings { figures, food }
 import ./helpers/tabs { Device, open_field, open_paused_field, skip_ahead }
 import ./helpers/twin { Twin }
-import ./rules/grid { Cell, cell_count }
-import ./soil
-import ./traces { Happening, Trace }
-import ./world { World }
 
 with test_tabs
 
-const riverbed = vec2(0, 0)
-const high_ground = vec2(20, -37)
-
 test "a browser with no GPU is told so" {
   expect open_tab("/").is_visible("This page needs a browser with WebGPU.")
-}
-
-test "the riverbed is dark and has a stream, the high ground is pale, and the dunes are red" {
-  set_time_limit(12m)
-  tab = open_field(:wind_off)
-  draw_a_frame(tab)
-  expect color_at(tab, riverbed).brightness() < 70
-  expect color_at(tab, high_ground).brightness() > 85
-  stream = List.filled_by(30, k => color_at(tab, vec2(0, 3 + F32(k) / 3)))
-  expect stream.any(color => color.b > color.r + 40)
-  dune = color_at(tab, vec2(-71, 40))
-  expect dune.r > dune.g + 20
-}
-
-test "each insect is drawn in green where it stands" {
-  set_time_limit(12m)
-  tab = open_field(:wind_off)
-  var twin = Twin(:wind_off)
-  twin.show_when(tab, world => world.seconds() > 3)
-  calm = twin.world.population.insects.filter(insect => insect.temper.level == 0)
-  for insect in calm[..20] {
-    expect color_at(tab, insect.body.at + insect.body.facing * 0.25).is_insect_green()
-  }
-}
-
-test "each crop comes up where it's planted, and comes out of the basket" {
-  set_time_limit(12m)
-  tab = open_field(:wind_off)
-  patches = [("Grass", riverbed), ("Clover", vec2(-40, 16)), ("Aloe", vec2(40, -20))]
-  draw_a_frame(tab)
-  for (_, place) in patches {
-    expect count_near(tab, place, 3, color => color.is_plant_green()) == 0
-  }
-
-  for (crop, place) in patches {
-    tab.click(crop)
-    click_at(tab, place)
-  }
-
-  // The three patches have 172, 232 and 480 leaves.
-  expect food(tab) == ["10,116", "884", "884", "0"]
-  wait(1s)
-  draw_a_frame(tab)
-  for (_, place) in patches {
-    expect count_near(tab, place, 3, color => color.is_plant_green()) > 12
-  }
 }
 
 test "a drag lays patches side by side" {
@@ -137,21 +82,6 @@ test "the keys can do what a click does, with any tool and out of sight of a zoo
   expect by_keys.texts(outcome) == by_mouse.texts(outcome)
 }
 
-test "the ring under the pointer is pale where the crop would take, and red where it wouldn't" {
-  set_time_limit(12m)
-  tab = open_field(:wind_off)
-  draw_a_frame(tab)
-  (damp, dry) = (color_at(tab, riverbed), color_at(tab, high_ground))
-  point_at(tab, riverbed)
-  draw_a_frame(tab)
-  expect color_at(tab, riverbed).g > damp.g + 20
-
-  point_at(tab, high_ground)
-  draw_a_frame(tab)
-  tinted = color_at(tab, high_ground)
-  expect tinted.r - tinted.g > dry.r - dry.g + 8
-}
-
 test "a rich clump turns them yellow, and they strip the ground around it" {
   set_time_limit(12m)
   tab = open_field(:wind_off)
@@ -179,132 +109,6 @@ test "a rich clump turns them yellow, and they strip the ground around it" {
   draw_a_frame(tab)
   expect color_at(tab, vec2(-30, 37)).brightness() < undimmed - 30
   expect count_near(tab, place, 4, color => color.r > 100) >= 30
-}
-
-// A marker would catch the pointer, so the keys take the aim the last of the way.
-fn aim_under_marker(tab: BrowserTab, place: Vec2) {
-  point_at(tab, place + vec2(0, 6))
-  for _ in 0..3 { tab.press("up") }
-}
-
-test "a scar stays red until the rain, and then turns gray" {
-  set_time_limit(12m)
-  tab = open_paused_field(:wind_off)
-  tab.press("3")
-  click_at(tab, vec2(-36, -12))
-  point_at(tab, high_ground)
-
-  // The stream hides nearly half of the ground here.
-  place = vec2(-37, -13)
-  skip_ahead(tab, 116)
-  draw_a_frame(tab)
-  expect tab.has_text(css(".calendar p"), "rain in 0:04")
-  expect count_near(tab, place, 2, color => color.is_raw_clay()) >= 25
-  expect count_near(tab, place, 2, color => color.is_gray()) < 5
-
-  skip_ahead(tab, 4)
-  draw_a_frame(tab)
-  expect tab.has_text(css(".calendar p"), "rain in 2:00")
-  expect count_near(tab, place, 2, color => color.is_raw_clay()) == 0
-  expect count_near(tab, place, 2, color => color.is_gray()) >= 25
-
-  aim_under_marker(tab, place)
-  for key in ["1", "s"] { tab.press(key) }
-  expect food(tab)[0] == "11,000"
-}
-
-type Ground = unspoilt | scarred | barren
-
-fn ground_of(world: World, cell: Cell) -> Ground {
-  if world.barrens.has(cell) { return :barren }
-  if world.history.wear.footfalls[cell] >= 44 { :scarred } else { :unspoilt }
-}
-
-fn Ground.seen_in(color: Color) -> Ground {
-  if color.r * 10 > color.g * 16 { :scarred } else if color.is_gray() { :barren } else { :unspoilt }
-}
-
-// The middles of the cells of one kind that have no food on or beside them, and no stream.
-fn open_places(world: World, ground: Ground, is_damp: Bool) -> List<Vec2> {
-  List.filled_by(cell_count, cell => field.center_of(cell)).filter(place => {
-    moisture = soil.moisture(place, world.season.drought())
-    field.is_well_inside(place)
-      and ground_of(world, field.cell_at(place)) == ground
-      and (if is_damp { moisture > 0.03 } else { moisture < -0.03 })
-      and (place.y - soil.river_y(place.x)).abs() > 6
-      and field.cells_within(place, 3).all(cell => world.pasture.leaves[cell] == 0)
-  })
-}
-
-test "barren, scarred and unspoilt ground each have their own color, and are darker where damp" {
-  set_time_limit(12m)
-  tab = open_paused_field(:wind_on)
-  var twin = Twin(:wind_on)
-  twin.show_after(tab, 220)
-
-  for ground in Ground.all {
-    var brightness = List<Int>()
-    for is_damp in [false, true] {
-      places = open_places(twin.world, ground, is_damp)
-      colors = List.filled_by(20, k => color_at(tab, places[k * places.size / 20]))
-
-      // An insect or a stone may be in the way.
-      expect colors.count(color => Ground.seen_in(color) == ground) >= 15
-      brightness.push(colors.map(color => color.brightness()).sorted()[10])
-    }
-
-    expect brightness[0] > brightness[1] + 30
-  }
-}
-
-test "a late band leaves pale tracks on barren ground, which fade, and it still looks barren" {
-  set_time_limit(20m)
-  tab = open_paused_field(:wind_on)
-  var twin = Twin(:wind_on)
-  twin.show_after(tab, 4 * 120 + 56)
-  stripped = List
-    .filled_by(cell_count, cell => Cell(cell))
-    .filter(cell => twin.world.history.footprints[12].footfalls[cell] >= 44)
-  expect (stripped.size, stripped.count(cell => twin.world.barrens.has(cell))) == (182, 166)
-
-  // Outbreak 13's band crossed the first two sets of places, and nobody has lately crossed the
-  // last.
-  var brightness = List<Int>()
-  ages: List<(F32, F32)> = [(0, 6), (12, 30), (60, 600)]
-  for (least, most) in ages {
-    places = open_places(twin.world, :barren, true).filter(place => {
-      age = twin.world.seconds() - twin.world.history.tracks[field.cell_at(place)].seconds
-      least <= age < most and (age >= 60 or stripped.has(field.cell_at(place)))
-    })
-
-    colors = List.filled_by(12, k => color_at(tab, places[k * places.size / 12]))
-    expect places.size >= 12 and colors.count(color => Ground.seen_in(color) == :barren) >= 9
-    brightness.push(colors.map(color => color.brightness()).sorted()[6])
-  }
-
-  expect brightness[0] > brightness[1] + 15 and brightness[1] > brightness[2] + 10
-}
-
-test "the ring is red where barren ground would refuse the crop, and pale where it wouldn't" {
-  set_time_limit(12m)
-  tab = open_paused_field(:wind_on)
-  skip_ahead(tab, 120)
-  draw_a_frame(tab)
-  (damp, dry) = (vec2(-27, -15), vec2(45, -25))
-  expect color_at(tab, damp).is_gray() and color_at(tab, dry).is_gray()
-
-  for (crop, place, is_refused) in [
-    ("1", damp, true),
-    ("2", damp, false),
-    ("2", dry, true),
-    ("3", dry, false),
-  ] {
-    tab.press(crop)
-    aim_under_marker(tab, place)
-    draw_a_frame(tab)
-    color = color_at(tab, place)
-    expect if is_refused { color.r > color.g + 35 } else { color.is_gray() }
-  }
 }
 
 test "each of two distant bands has its own marker, stripped ground and entry" {
@@ -369,65 +173,6 @@ test "the top bar follows a season in which nothing is planted" {
   expect tab.texts(css(".census dd")) == ["360", "0", "0", "0"]
   expect tab.is_visible("A disaster: 0 stayed green, 0 flew off and 330 starved.")
   expect tab.is_visible("Food is short, and they'll crowd onto what's left. Plant widely.")
-}
-
-fn young_trace(world: World, happening: Happening) -> Trace? {
-  world.traces.all.first_where(trace => trace.happening == happening and 0.1 < trace.age < 0.4)
-}
-
-fn colors_around(tab: BrowserTab, center: Vec2, radius: F32) -> List<Color> {
-  List.filled_by(20, k => color_at(tab, center + direction(F32(k) * 0.314) * radius))
-}
-
-test "a bump sparks, joining sends out a yellow ring, and calming a pale blue one" {
-  set_time_limit(12m)
-  tab = open_field(:wind_on)
-  var twin = Twin(:wind_on)
-  for happening in [Happening.bump, Happening.joining, Happening.calming] {
-    twin.show_when(tab, world => young_trace(world, happening) is not none)
-    trace = young_trace(twin.world, happening) else panic("the twin ran until there was one")
-    ring = colors_around(
-      tab,
-      trace.figure.at,
-      if happening == :bump { 1.1 } else { trace.age.sqrt() * 4 },
-    )
-    match happening {
-      :bump => expect ring.count(color => color.brightness() > 150 and color.b > 130) >= 3
-      :joining => expect ring.count(color => color.r > 170 and color.r > color.b + 80) >= 15
-      else => expect ring.count(color => color.b > 150 and color.g > color.r + 30) >= 15
-    }
-
-    pasture = twin.world.pasture
-    accounts = [pasture.in_basket, pasture.planted, pasture.standing(), pasture.eaten]
-    expect food(tab) == accounts.map(leaves => leaves.with_commas())
-    expect tab.texts(css(".census .yellow dd")) == ["{twin.world.population.marching()}"]
-  }
-}
-
-test "a starved insect leaves a gray husk" {
-  set_time_limit(12m)
-  tab = open_field(:wind_off)
-  var twin = Twin(:wind_off)
-  twin.show_when(tab, world => world.population.insects.is_empty())
-  for husk in twin.world.traces.all.filter(trace => trace.happening == :death).reversed()[..10] {
-    color = color_at(tab, husk.figure.at + husk.figure.facing * 0.2)
-    expect color.b > 110 and (color.r - color.g).abs() < 25
-  }
-}
-
-test "rain splashes at the end of a season, and the swarm flies off over the dunes" {
-  set_time_limit(12m)
-  tab = open_field(:wind_on)
-  eastern_dunes = List.filled_by(120, k => vec2(73, F32(k) * 0.5 - 40))
-  wait(119s)
-  draw_a_frame(tab)
-  expect not eastern_dunes.any(place => color_at(tab, place).is_swarm_yellow())
-  expect count_near(tab, vec2(-66, 40), 3, color => color.b > 95) == 0
-
-  wait(3.4s)
-  draw_a_frame(tab)
-  expect eastern_dunes.any(place => color_at(tab, place).is_swarm_yellow())
-  expect count_near(tab, vec2(-66, 40), 3, color => color.b > 95) > 0
 }
 
 test "a pinch zooms in on the field, and plants nothing" {
@@ -743,34 +488,6 @@ test "the basin stays still, and the season's line whole, as the years go by" {
       expect not survey.tab.overflows_horizontally(css(".calendar"))
     }
   }
-}
-
-test "a jostled insect's hind legs turn orange, and a plant is gone once it's eaten" {
-  set_time_limit(12m)
-  tab = open_field(:wind_on)
-  var twin = Twin(:wind_on)
-  twin.show_when(tab, world => world.seconds() > 2)
-  sown = copy twin.world.pasture.leaves
-  twin.show_when(tab, world => near_to_joining(world).size >= 10)
-
-  thighs = near_to_joining(twin.world).map(body => body.at + vec2(-0.3, 0.38).rotate(body.facing))
-  colors = thighs.map(place => color_at(tab, place))
-  expect colors.count(color => color.r > 150 and color.r > color.g + 25) >= 5
-
-  var eaten_bare = List<Vec2>()
-  for cell, leaves in twin.world.pasture.leaves {
-    if leaves == 0 and sown[cell] > 0 { eaten_bare.push(field.center_of(cell)) }
-  }
-
-  // A neighbor's leaves may still hang over a few of them.
-  expect eaten_bare[..50].count(place => color_at(tab, place).is_plant_green()) < 8
-}
-
-fn near_to_joining(world: World) -> List<Body> {
-  world.population.insects
-    .filter(insect => not insect.is_gregarious() and not insect.body.is_hopping())
-    .filter(insect => insect.temper.level > 750)
-    .map(insect => insect.body)
 }
 
 test "the guide gives the goal, and it and each crop's tip explain barren ground" {

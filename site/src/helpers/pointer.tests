@@ -1,7 +1,11 @@
 // Works the mouse and the fingers, at a pixel of the window or at a place in the field.
-import shading { Vec2 }
+import shading { Vec2, vec2 }
 import test_tabs { BrowserTab, css }
 import ./tabs { Device }
+
+// Grass takes in the first of these places, and not in the second.
+pub const riverbed = vec2(0, 0)
+pub const high_ground = vec2(20, -37)
 
 // This holds in the window that `open_field` opens, until it's zoomed.
 pub fn pixel_of(place: Vec2) -> (F64, F64) { (444 + F64(place.x) * 6, 358 + F64(place.y) * 6) }
@@ -50,4 +54,10 @@ pub fn point_at(tab: BrowserTab, place: Vec2) { slide(tab, :mouse, pixel_of(plac
 pub fn click_at(tab: BrowserTab, place: Vec2) {
   point_at(tab, place)
   click_here(tab)
+}
+
+// A marker would catch the pointer, so the keys take the aim the last of the way.
+pub fn aim_under_marker(tab: BrowserTab, place: Vec2) {
+  point_at(tab, place + vec2(0, 6))
+  for _ in 0..3 { tab.press("up") }
 }

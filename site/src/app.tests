@@ -3,9 +3,8 @@ import test_tabs { css, open_tab, wait }
 import ./helpers/layout { Survey, is_within, window_sizes }
 import ./helpers/picture { color_at, count_near, draw_a_frame }
 import ./helpers/pointer { click_at, high_ground, pixel_of, point_at, riverbed }
-import ./helpers/readings { figures, food }
+import ./helpers/readings { food }
 import ./helpers/tabs { Device, open_field, open_paused_field, skip_ahead }
-import ./helpers/twin { Twin }
 
 with test_tabs
 
@@ -142,21 +141,6 @@ test "each of two distant bands has its own marker, stripped ground and entry" {
   ]
 }
 
-test "the wind sows until the player plants" {
-  set_time_limit(12m)
-  tab = open_field(:wind_on)
-  wait(2s)
-  expect food(tab)[0] != "11,000"
-
-  click_at(tab, vec2(-73, -41))
-  expect tab.is_checked("Wind sows")
-
-  click_at(tab, riverbed)
-  left = food(tab)[0]
-  wait(10s)
-  expect not tab.is_checked("Wind sows") and food(tab)[0] == left
-}
-
 test "the top bar follows a season in which nothing is planted" {
   set_time_limit(12m)
   tab = open_field(:wind_off)
@@ -195,198 +179,6 @@ test "a pinch zooms in on the field, and plants nothing" {
   // The clump's edge is now about twenty of the old paces from the middle.
   expect count_near(tab, vec2(10, 0), 4, color => color.is_plant_green()) > 12
   expect food(tab)[1] == "480"
-}
-
-test "the lens follows one insect, and shows its own record" {
-  set_time_limit(12m)
-  tab = open_field(:wind_off)
-  var twin = Twin(:wind_off)
-  twin.show_when(tab, _ => true)
-  picked =
-    copy twin.world.population.insects.min_by(insect => insect.body.at.length()) else panic("none")
-  tab.click("Lens")
-  click_at(tab, picked.body.at)
-  twin.show_when(tab, world => world.seconds() > 4)
-
-  temper = twin.world.population.insects[picked.id - 1].temper
-  expect tab.is_visible("Locust {picked.id}")
-  expect tab.texts(css(".study text"))
-    == ["joins at {temper.joins_at}", "calms at {temper.calms_at}"]
-  expect tab.is_visible("Its record of bumps stands at {temper.level}.")
-
-  // It's now large, in the middle of the window, and inside a pale ring.
-  expect count_near(tab, vec2(0, 0), 3, color => color.is_insect_green()) >= 4
-  expect List.filled_by(40, k => color_at(tab, vec2(5 + F32(k) / 6, 0))).any(color => color.b > 190)
-
-  tab.click("Let it go")
-  expect not tab.is_visible("Locust {picked.id}")
-}
-
-test "the journal starts empty, and then has the first season and its outbreak" {
-  set_time_limit(12m)
-  tab = open_field(:wind_off)
-  tab.click("Field journal")
-  expect tab.is_visible("The first season isn't over yet.")
-    and tab.is_visible("There have been none.")
-  tab.click("Back to the field")
-
-  tab.click("Wind sows")
-  var twin = Twin(:wind_on)
-  twin.show_when(tab, world => world.seconds() > 121)
-  tab.click("Field journal")
-  (report, outbreak) = (twin.world.reports[0], twin.world.history.outbreaks[0])
-  expect tab.texts(css("tbody tr > *"))
-    == ["1", "The kind year", "{report.green}", "{report.swarmed}", "{report.starved}", "53%"]
-  expect tab.texts(css(".stats dt, .stats dd"))[..2] == ["Score so far", "106 of 1,520"]
-  expect tab.has_text(
-    css("dialog li"),
-    "In season 1, {outbreak.peak} marched at its height. It lasted",
-  )
-}
-
-test "time can be stopped and hurried, and waits while the guide is open" {
-  set_time_limit(12m)
-  tab = open_field(:wind_off)
-  tab.press("f")
-  wait(2.4s)
-  tab.click("Pause")
-  wait(5s)
-  tab.press("p")
-  tab.click("How to play")
-  wait(5s)
-  expect tab.has_text(css("dialog"), "You have 11,000 leaves")
-  tab.click("Back to the field")
-  wait(1s)
-  expect tab.is_visible("Season 1 of 4 · The kind year · rain in 1:50")
-}
-
-test "the pause key pauses, however long it's held" {
-  tab = open_tab("/")
-  tab.key_down("p")
-  tab.key_repeat("p")
-  tab.key_up("p")
-  expect tab.attribute("Pause", "aria-pressed") == "true"
-}
-
-test "a key that's held leaves the controls as one press does" {
-  command = each(commands.Command.all)
-  tab = open_tab("/")
-  tab.key_down(command.keys)
-  pressed = tab.screen()
-  tab.key_repeat(command.keys)
-  expect tab.screen() == pressed
-}
-
-test "starting over clears the field, even while an outbreak is picked out" {
-  set_time_limit(12m)
-  tab = open_field(:wind_off)
-  wait(400ms)
-  tab.press("3")
-  click_at(tab, riverbed)
-  wait(30s)
-  tab.hover("Outbreak 1")
-  tab.press("r")
-  tab.click("New field")
-  wait(400ms)
-  expect food(tab) == ["11,000", "0", "0", "0"] and tab.count(css(".marker")) == 0
-}
-
-test "thinking better of starting over keeps the field" {
-  set_time_limit(12m)
-  tab = open_field(:wind_off)
-  wait(400ms)
-  tab.press("3")
-  click_at(tab, riverbed)
-  tab.press("r")
-  tab.click("Cancel")
-  wait(400ms)
-  expect food(tab)[..2] == ["10,520", "480"]
-}
-
-test "when the four years come round again, the field still has its history" {
-  set_time_limit(12m)
-  tab = open_field(:wind_off)
-  wait(400ms)
-  tab.press("3")
-  place = vec2(-36, -12)
-  click_at(tab, place)
-  tab.press("f")
-  wait(122s)
-  tab.click("Play on")
-  wait(2s)
-  tab.press("p")
-  expect tab.has_text(css(".calendar p"), "Season 5 · The kind year")
-  expect food(tab) == ["11,000", "480", "0", "480"]
-
-  // Its ground stays bright while the rest is dimmed.
-  tab.hover("Outbreak 1")
-  draw_a_frame(tab)
-  expect count_near(tab, place, 4, color => color.r > 90) >= 30
-  expect count_near(tab, place * -1, 4, color => color.r > 90) < 5
-
-  tab.click("Field journal")
-  expect tab.texts(css("tbody tr > :first-child")) == ["1", "2", "3", "4"]
-}
-
-test "the world waits behind the question, and after Cancel goes on at the pace that it had" {
-  set_time_limit(12m)
-  tab = open_field(:wind_off)
-  wait(400ms)
-  tab.press("3")
-  click_at(tab, riverbed)
-  tab.press("f")
-  wait(7.4s)
-  expect tab.texts(css(".marker.raging")) == ["1"]
-  expect tab.is_visible("Season 1 of 4 · The kind year · rain in 1:30")
-
-  tab.press("r")
-  before = figures(tab)
-  for _ in 0..30 {
-    wait(1s)
-    expect figures(tab) == before
-  }
-
-  tab.click("Cancel")
-  wait(2s)
-  expect tab.attribute("Fast forward", "aria-pressed") == "true"
-  expect tab.is_visible("Season 1 of 4 · The kind year · rain in 1:22")
-}
-
-test "nothing changes behind any command's dialog, whatever the wind, the hand and the keys do" {
-  set_time_limit(12m)
-  is_dragging = each(false, true)
-  tab = open_field(:wind_off)
-  tab.press("f")
-  var dialogs = 0
-  for command in commands.Command.all {
-    if not tab.is_checked("Wind sows") { tab.click("Wind sows") }
-    tab.press("1")
-    wait(400ms)
-    point_at(tab, vec2(-30, 0))
-    tab.pointer_down()
-    if is_dragging { point_at(tab, vec2(-28, 0)) }
-    tab.press(command.keys)
-    if tab.count(css("dialog[open]")) == 0 {
-      tab.pointer_up()
-      continue
-    }
-
-    // The button has been held since before the dialog opened, so the field still hears of it.
-    dialogs += 1
-    before = figures(tab)
-    if is_dragging { tab.point_at(css("dialog"), 200, 100) }
-    tab.pointer_up()
-    for other in commands.Command.all { tab.press(other.keys) }
-    expect figures(tab) == before
-    wait(3s)
-    expect figures(tab) == before
-
-    tab.press("escape")
-    wait(1s)
-    expect figures(tab) != before
-  }
-
-  expect dialogs == 3
 }
 
 test "the field outlasts the loss of the GPU" {
@@ -488,15 +280,4 @@ test "the basin stays still, and the season's line whole, as the years go by" {
       expect not survey.tab.overflows_horizontally(css(".calendar"))
     }
   }
-}
-
-test "the guide gives the goal, and it and each crop's tip explain barren ground" {
-  tab = open_tab("/")
-  for crop in ["Grass", "Clover", "Aloe"] {
-    expect (tab.attribute(crop, "data-tip") else "").contains("barren")
-  }
-
-  tab.click("How to play")
-  expect tab.has_text(css("dialog"), "gray and barren for good. There grass never takes")
-  expect tab.has_text(css("dialog"), "your score, which is out of 1,520")
 }

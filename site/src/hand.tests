@@ -1,162 +1,11 @@
 import shading { Vec2, vec2 }
-import test_tabs { BrowserTab, css, open_tab, wait }
-import ./helpers/picture { Color, color_at, draw_a_frame }
+import test_tabs { BrowserTab, css, wait }
+import ./helpers/picture { picture_around }
 import ./helpers/pointer { click_at, click_here, pixel_of, point_at }
 import ./helpers/readings { food }
-import ./helpers/tabs { open_field, open_paused_field }
+import ./helpers/tabs { open_paused_field }
 
 with test_tabs
-
-const nothing_planted: List<Text> = ["11,000", "0", "0", "0"]
-
-fn plant_at(tab: BrowserTab, crop: Str, place: Vec2) {
-  tab.click(crop)
-  click_at(tab, place)
-}
-
-// The ring is moved aside, since it tints what's under it.
-fn picture_around(tab: BrowserTab, center: Vec2) -> List<Color> {
-  point_at(tab, vec2(60, 30))
-  draw_a_frame(tab)
-  List.filled_by(25, k => color_at(tab, center + vec2(F32(k % 5 - 2), F32(k / 5 - 2))))
-}
-
-test "U takes back a click while paused, and the ground is drawn bare, but not behind a dialog" {
-  set_time_limit(12m)
-  tab = open_paused_field(:wind_off)
-  place = vec2(-36, -12)
-  bare = picture_around(tab, place)
-  expect tab.is_disabled("Undo")
-  plant_at(tab, "Aloe", place)
-  expect tab.is_enabled("Undo") and picture_around(tab, place) != bare
-
-  for dialog in ["j", "?", "r"] {
-    for key in [dialog, "u"] { tab.press(key) }
-    expect tab.count(css("dialog[open]")) == 1
-    tab.press("escape")
-    expect food(tab) == ["10,520", "480", "480", "0"]
-  }
-
-  tab.press("u")
-  expect food(tab) == nothing_planted and tab.is_disabled("Undo")
-  expect picture_around(tab, place) == bare
-}
-
-test "Undo passes over a click that planted nothing, and the grass under an aloe shows again" {
-  set_time_limit(12m)
-  tab = open_paused_field(:wind_off)
-  place = vec2(-27, -15)
-  plant_at(tab, "Grass", place)
-  grass = picture_around(tab, place)
-  plant_at(tab, "Aloe", place)
-
-  // Nothing takes in a corner. In this window the zoom buttons cover the one at (71, 39).
-  click_at(tab, vec2(71, -39))
-  expect food(tab)[1] == "593" and picture_around(tab, place) != grass
-
-  tab.click("Undo")
-  expect tab.is_disabled("Undo")
-  tab.press("u")
-  expect food(tab) == ["10,841", "159", "159", "0"] and picture_around(tab, place) == grass
-
-  // The keys still work, though the button was dimmed while it had the focus.
-  for key in ["s", "u", "p"] { tab.press(key) }
-  expect food(tab)[0] == "10,841" and tab.attribute("Pause", "aria-pressed") == "false"
-}
-
-fn start_over(tab: BrowserTab) {
-  tab.press("r")
-  tab.click("New field")
-  expect tab.is_disabled("Undo")
-}
-
-// These share a tab, since opening one with a GPU takes far longer than any of them.
-test "a whole drag, a click and a press of S are each one planting, and a new field has none" {
-  set_time_limit(12m)
-  tab = open_paused_field(:wind_off)
-  tab.click("Clover")
-  point_at(tab, vec2(-29, -11))
-  tab.pointer_down()
-  for x in [-20, -10, 0] { point_at(tab, vec2(F32(x), -11)) }
-  tab.pointer_up()
-  expect food(tab)[1] == "910"
-  tab.click("Undo")
-  expect food(tab) == nothing_planted
-
-  one_aloe: List<Text> = ["10,520", "480", "480", "0"]
-  for is_by_key in [false, true] {
-    plant_at(tab, "Aloe", vec2(-36, -12))
-    if is_by_key { tab.press("s") } else { click_at(tab, vec2(-36, -12)) }
-    expect food(tab)[1] == "784"
-    tab.press("u")
-    expect food(tab) == one_aloe
-
-    click_at(tab, vec2(0, 0))
-    expect tab.is_enabled("Undo")
-    start_over(tab)
-  }
-
-  // A drag from the dunes is one planting through a change of crop, but S or U divides it.
-  for key in ["2", "s", "u"] {
-    plant_at(tab, "Aloe", vec2(-36, -12))
-    point_at(tab, vec2(73, 0))
-    tab.pointer_down()
-    point_at(tab, vec2(50, 0))
-    tab.press(key)
-    midway = food(tab)
-    point_at(tab, vec2(20, 0))
-    tab.pointer_up()
-    expect food(tab) != midway and (midway == one_aloe) == (key == "u")
-
-    tab.press("u")
-    expect food(tab) == if key == "2" { one_aloe } else { midway }
-    start_over(tab)
-  }
-}
-
-test "Undo leaves the wind's sowing and its switch alone, and the card still comes" {
-  set_time_limit(20m)
-  tab = open_field(:wind_on)
-  wait(10s)
-  tab.press("p")
-  sown = food(tab)
-  expect sown[..3] == ["7,971", "3,029", "2,477"] and tab.is_disabled("Undo")
-  tab.press("u")
-  plant_at(tab, "Clover", vec2(-27, -15))
-  expect food(tab)[1] == "3,247"
-  tab.click("Undo")
-  expect food(tab) == sown and not tab.is_checked("Wind sows")
-
-  tab.press("f")
-  wait(120s)
-  expect tab.count(css(".result[open]")) == 1
-}
-
-test "Undo works while the field runs, until the rain" {
-  set_time_limit(12m)
-  tab = open_field(:wind_off)
-  wait(90s)
-  expect tab.texts(css(".census dd")) == ["0", "0", "0", "330"]
-  plant_at(tab, "Clover", vec2(-27, -15))
-  wait(20s)
-  expect food(tab)[0] == "10,782"
-  tab.click("Undo")
-  expect food(tab) == nothing_planted
-
-  click_at(tab, vec2(-27, -15))
-  wait(9s)
-  expect tab.is_enabled("Undo")
-  wait(1.4s)
-  tab.press("u")
-  expect tab.is_disabled("Undo") and food(tab)[..2] == ["11,000", "218"]
-}
-
-test "the guide lists Undo and its key" {
-  tab = open_tab("/")
-  tab.click("How to play")
-  keys = tab.texts(css("dialog :is(dt, dd)"))
-  expect keys.find("Undo") is some(at) and keys[at + 1] == "U"
-}
 
 const middle = vec2(0, 0)
 

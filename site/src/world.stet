@@ -17,6 +17,8 @@ import ./ticks
 import ./traces { Traces }
 import ./wind
 
+part undo
+
 pub type World {
   pub readonly population: Population = Population(),
   pub readonly pasture: Pasture = Pasture(),
@@ -164,22 +166,6 @@ pub fn World.plant(
   @is_wind_sowing = false
   if @season.number <= score.seasons { @is_played = true }
   true
-}
-
-// Takes back what's still standing of the player's last planting.
-pub fn World.undo(edit self) {
-  claim @is_undone_from(old self)
-  claim if not (old @pasture).can_undo() { identical(self, old self) }
-
-  if not @pasture.can_undo() { return }
-  @pasture.undo()
-  @greenery.undo()
-}
-
-// The last planting is back in the basket, and nothing but the food has changed.
-pub spec fn World.is_undone_from(self, earlier: World) -> Bool {
-  @pasture.is_undone_from(earlier.pasture)
-    and identical(self, World { ..earlier, pasture: @pasture, greenery: @greenery })
 }
 
 type Source = wind | new_planting | same_planting

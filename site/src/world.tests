@@ -397,165 +397,3 @@ test "a band that's fed on wide grass slowly calms" {
   expect world.reports.is_empty() and world.starved_this_season < 10
   expect world.population.marching() < peak / 2
 }
-
-fn World.accounts(self) -> (Int, Int, Int) {
-  (@pasture.in_basket, @pasture.planted, @pasture.standing())
-}
-
-fn World.has_the_food_of(self, other: World) -> Bool {
-  @pasture == other.pasture and @greenery == other.greenery
-}
-
-test "after an undo, the season plays exactly as if nothing had been planted" {
-  set_time_limit(2m)
-  var world = World.without_wind(), untouched = World.without_wind()
-  world.plant(:aloe, vec2(-36, -12))
-  expect world.accounts() == (10_520, 480, 480)
-  world.undo()
-  for _ in 0..2 {
-    expect world.has_the_food_of(untouched) and world.population == untouched.population
-    expect world.history == untouched.history and world.reports == untouched.reports
-    world.run_for(120)
-    untouched.run_for(120)
-  }
-}
-
-test "an undo uncovers the grass under an aloe, passes over a miss, and goes back one step only" {
-  var world = World.without_wind()
-  world.plant(:grass, vec2(-27, -15))
-  grass = copy world.greenery.plants
-  world.plant(:aloe, vec2(-27, -15))
-  expect not world.plant(:aloe, vec2(71, 39))
-  expect world.pasture.planted == 159 + 434 and world.greenery.plants != grass
-  for _ in 0..2 {
-    world.undo()
-    expect world.accounts() == (10_841, 159, 159) and world.greenery.plants == grass
-  }
-}
-
-test "an undo takes only what fitted in cells that filled up" {
-  var world = World.without_wind()
-  world.plant(:aloe, vec2(-36, -12))
-  first = copy world
-  world.plant(:aloe, vec2(-36, -12))
-  expect world.pasture.planted == 480 + 304
-  world.undo()
-  expect world.accounts() == (10_520, 480, 480) and world.pasture.leaves == first.pasture.leaves
-  expect world.greenery.plants == first.greenery.plants
-}
-
-test "what an undo uncovers has gone on growing, and shows at its own size at once" {
-  (under, over) = (each(Crop.all), each(Crop.all))
-  var world = World { rng: random.new(1) }
-  world.plant(under, vec2(0, 0))
-  var alone = copy world
-  world.plant(over, vec2(0, 0))
-  world.plant(over, vec2(3, 0), joins_last: true)
-  world.run_for(1)
-  alone.run_for(1)
-  world.undo()
-  expect world.greenery.plants == alone.greenery.plants
-}
-
-test "what the wind sows over a planting outlasts its undo, and shows as its own crop" {
-  var world = World { rng: random.new(1) }
-  var winds_own = copy world
-  world.plant(:aloe, vec2(0, 0))
-  world.set_wind(true)
-  world.sow(:clover, vec2(2, 0), :wind)
-  winds_own.sow(:clover, vec2(2, 0), :wind)
-  world.undo()
-  expect world.has_the_food_of(winds_own) and world.is_wind_sowing
-}
-
-test "an undo leaves what's been eaten, and the outbreak that it caused" {
-  var world = World.provoked()
-  before = copy world
-  expect 0 < before.pasture.eaten < 480 and before.history.has_outbreak()
-  world.undo()
-  expect world.accounts() == (11_000 - before.pasture.eaten, before.pasture.eaten, 0)
-  expect world.population == before.population and world.history == before.history
-}
-
-test "the rain makes a planting final, even in the middle of a drag" {
-  var world = World { rng: random.new(1) }.on_the_eve_of_rain()
-  world.plant(:aloe, vec2(0, 0))
-  world.step()
-  at_rain = copy world
-  world.undo()
-  expect world.has_the_food_of(at_rain) and world.accounts() == (11_000, 480, 480)
-
-  world.plant(:aloe, vec2(3, 0), joins_last: true)
-  world.undo()
-  expect world.has_the_food_of(at_rain)
-}
-
-test "a field whose only planting was undone still has a result" {
-  var world = World(1)
-  world.run_for(10)
-  expect world.accounts() == (7971, 3029, 2477) and not world.pasture.can_undo()
-  world.plant(:clover, vec2(-27, -15))
-  expect world.pasture.planted == 3029 + 218
-  world.undo()
-  expect world.accounts() == (7971, 3029, 2477) and not world.is_wind_sowing
-  for _ in 0..4 {
-    world = world.on_the_eve_of_rain()
-    world.step()
-  }
-
-  expect world.outcome() is not none
-}
-
-// In this plain model each leaf is marked with its planting's number, or with 0 if the wind sowed
-// it. `leaves` is what the cells have now.
-fn mark_new_leaves(edit marks: List<List<Int>>, leaves: [Int], number: Int) {
-  for cell, count in leaves { marks[cell].grow_by(count - marks[cell].size, number) }
-}
-
-fn drop_eaten_leaves(edit marks: List<List<Int>>, leaves: [Int], last: Int) {
-  for cell, count in leaves {
-    while marks[cell].size > count { _ = marks[cell].remove(marks[cell].find(last) else 0) }
-  }
-}
-
-test "among hungry insects and the wind, an undo takes just the leaves that a plain model marks" {
-  set_time_limit(4m)
-  var rng = random.new(each(1..=3)), world = World(1)
-  world.run_for(105)
-  var marks = List.filled(cell_count, List<Int>()), last = 1, returned = 0
-  mark_new_leaves(edit marks, world.pasture.leaves, 0)
-  for _ in 0..120 {
-    match rng.below(5) {
-      0 | 1 => {
-        (planted, joins_last) = (world.pasture.planted, rng.below(2) == 0)
-        world.plant(
-          Crop.all[rng.below(3)],
-          field.random_place(edit rng) / 4,
-          joins_last: joins_last,
-        )
-        if world.pasture.planted > planted and not joins_last { last += 1 }
-        mark_new_leaves(edit marks, world.pasture.leaves, last)
-        world.set_wind(rng.below(2) == 0)
-      }
-      2 => {
-        returned += marks.sum(cell => cell.count(mark => mark == last))
-        for edit cell in marks { cell.retain(mark => mark != last) }
-        world.undo()
-        expect world.pasture.leaves == marks.map(cell => cell.size)
-      }
-      else => for _ in 0..20 {
-        // The wind sows before anyone eats, so a field with no insects shows what it sowed.
-        var unbitten = World { ..world, population: Population() }
-        unbitten.step()
-        world.step()
-        mark_new_leaves(edit marks, unbitten.pasture.leaves, 0)
-        drop_eaten_leaves(edit marks, world.pasture.leaves, last)
-        if world.season.tick == 0 { last += 1 }
-      }
-    }
-
-    expect world.pasture.can_undo() == marks.any(cell => cell.has(last))
-  }
-
-  expect returned > 1000 and world.season.number == 2
-}

@@ -1,7 +1,7 @@
 // Looks at what the GPU has drawn.
 import shading { Vec2, vec2 }
 import test_tabs { BrowserTab, css, wait }
-import ./pointer { pixel_of }
+import ./pointer { pixel_of, point_at }
 
 // The test's GPU is slow, so it draws only when there's something to look at.
 pub fn draw_a_frame(tab: BrowserTab) {
@@ -41,4 +41,11 @@ pub fn count_near(tab: BrowserTab, center: Vec2, radius: F32, is_wanted: fn(Colo
   }
 
   found
+}
+
+// The ring is moved aside, since it tints what's under it.
+pub fn picture_around(tab: BrowserTab, center: Vec2) -> List<Color> {
+  point_at(tab, vec2(60, 30))
+  draw_a_frame(tab)
+  List.filled_by(25, k => color_at(tab, center + vec2(F32(k % 5 - 2), F32(k / 5 - 2))))
 }

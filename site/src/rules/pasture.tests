@@ -24,18 +24,3 @@ test "an empty basket plants nothing until it's refilled" {
   pasture.plant(cell_count - 1, 5)
   expect pasture.standing() == supply + 5
 }
-
-test "an undo hands back the last planting, less every bite from its cells" {
-  (bites, left, returned) = each((0, 3, 10), (4, 3, 6), (10, 3, 0), (12, 1, 0))
-  var pasture = Pasture()
-  pasture.plant(7, 3)
-  before = copy pasture
-  pasture.plant(7, 10)
-  pasture.add_to_planting(before)
-  for _ in 0..bites { _ = pasture.bite(7) }
-  expect pasture.can_undo() == (returned > 0)
-
-  pasture.undo()
-  expect (pasture.leaves[7], pasture.in_basket) == (left, supply - 13 + returned)
-  expect (pasture.planted, pasture.eaten) == (13 - returned, bites)
-}

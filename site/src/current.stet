@@ -3,7 +3,7 @@
 // its last planting.
 import shading { Vec2 }
 import ./crops { Crop }
-import ./world { World }
+import ./world { Planting, World }
 
 var has_opened = false
 pub var world = first_world()
@@ -23,10 +23,10 @@ pub fn step() {
   @world.step()
 }
 
-pub fn plant(crop: Crop, place: Vec2, joins_last: Bool) -> Bool {
+pub fn plant(crop: Crop, place: Vec2, part_of: Planting) -> Bool {
   claim @world.carries_on_from(old @world)
 
-  @world.plant(crop, place, joins_last: joins_last)
+  @world.plant(crop, place, part_of: part_of)
 }
 
 pub fn undo() {

@@ -27,12 +27,9 @@ var cursor = Cursor.away
 var grip = Grip.nothing
 var stroke = Stroke()
 
-// Once a press has planted a leaf, the rest of its drag is part of the same planting.
-var has_planted = false
-
 pub fn choose(chosen: Tool) {
   // A crop that's chosen in the middle of a drag mustn't fill in the ground behind the hand.
-  if chosen != @tool { @stroke = Stroke() }
+  if chosen != @tool { @stroke.leave_gap() }
   @tool = chosen
   if chosen != :lens { game.end_study() }
 }
@@ -65,9 +62,8 @@ pub fn nudge(direction: Vec2) {
 pub fn use_at_aim() {
   if @cursor is :on_marker(_) { return }
   @stroke = Stroke()
-  @has_planted = false
   use_tool(aimed_pixel())
-  @has_planted = false
+  @stroke.end_planting()
 }
 
 // Two fingers or another button move the camera. The last finger of a pinch plants nothing, and a
@@ -78,7 +74,6 @@ pub fn press(event: PointerEvent, surface: Surface) {
   @grip = grip_of(@pointers.count(), event.button, reaches_ground)
   point(event, surface)
   @stroke = Stroke()
-  @has_planted = false
 }
 
 table grip_of(pointer_count: Int, button: Int, reaches_ground: Bool) -> Grip {
@@ -135,7 +130,7 @@ fn use_tool(at_pixel: Vec2) {
   place = game.camera.place_under(at_pixel)
   match @tool {
     :seeds(crop) => for patch in @stroke.extend(place, crop) {
-      if current.plant(crop, patch, @has_planted) { @has_planted = true }
+      if current.plant(crop, patch, @stroke.planting) { @stroke.take_root() }
     }
     :lens => game.begin_study(place)
   }

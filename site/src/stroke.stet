@@ -1,8 +1,10 @@
-// Where one press or drag lays its patches.
+// Where one press or drag lays its patches, and which planting they're part of.
 import shading { Vec2 }
 import ./crops { Crop }
+import ./world { Planting }
 
-pub type Stroke { last_patch: Vec2? = none }
+// `planting` is what the next patch will be part of.
+pub type Stroke { last_patch: Vec2? = none, pub readonly planting: Planting = :new_planting }
 
 pub fn Stroke.new() -> Stroke { Stroke {} }
 
@@ -24,3 +26,12 @@ pub fn Stroke.extend(edit self, to: Vec2, crop: Crop) -> List<Vec2> {
   @last_patch = last
   patches
 }
+
+// Once a patch has taken, those that follow are part of the same planting.
+pub fn Stroke.take_root(edit self) { @planting = :last_planting }
+
+// The patches go on from the last one, as a planting of their own.
+pub fn Stroke.end_planting(edit self) { @planting = :new_planting }
+
+// The planting goes on from wherever the hand is next, with no patches on the way there.
+pub fn Stroke.leave_gap(edit self) { @last_patch = none }

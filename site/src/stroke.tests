@@ -14,3 +14,13 @@ test "patches follow any hand, with no gap and no heap" (crop: Crop, path: List<
     expect 1.69 < (patches[k] - patches[k - 1]).length() / crop.radius < 1.71
   }
 }
+
+test "a gap leaves the planting as it is, and a new planting leaves no gap" {
+  var stroke = Stroke()
+  expect stroke.extend(vec2(0, 0), :aloe).size == 1 and stroke.planting == :new_planting
+  stroke.take_root()
+  stroke.leave_gap()
+  expect stroke.extend(vec2(20, 0), :aloe) == [vec2(20, 0)] and stroke.planting == :last_planting
+  stroke.end_planting()
+  expect stroke.extend(vec2(40, 0), :aloe).size == 3 and stroke.planting == :new_planting
+}

@@ -1,5 +1,15 @@
-// The player's last planting, and taking it back.
+// The player's last planting, and taking it back. The Pasture counts that planting's leaves, and
+// the Greenery remembers what they hide, so the two have to let go of it together.
 part of world
+
+// What a patch is part of. The later patches of a drag join the last planting.
+pub type Planting = new_planting | last_planting
+
+// Makes the last planting final.
+fn World.settle_planting(edit self) {
+  @pasture.settle()
+  @greenery.settle()
+}
 
 // Takes back what's still standing of the player's last planting.
 pub fn World.undo(edit self) {

@@ -75,7 +75,7 @@ test "what an undo uncovers has gone on growing, and shows at its own size at on
   world.plant(under, vec2(0, 0))
   var alone = copy world
   world.plant(over, vec2(0, 0))
-  world.plant(over, vec2(3, 0), joins_last: true)
+  world.plant(over, vec2(3, 0), part_of: :last_planting)
   world.run_for(1)
   alone.run_for(1)
   world.undo()
@@ -87,8 +87,8 @@ test "what the wind sows over a planting outlasts its undo, and shows as its own
   var winds_own = copy world
   world.plant(:aloe, vec2(0, 0))
   world.set_wind(true)
-  world.sow(:clover, vec2(2, 0), :wind)
-  winds_own.sow(:clover, vec2(2, 0), :wind)
+  world.sow_by_wind(:clover, vec2(2, 0))
+  winds_own.sow_by_wind(:clover, vec2(2, 0))
   world.undo()
   expect world.has_the_food_of(winds_own) and world.is_wind_sowing
 }
@@ -110,7 +110,7 @@ test "the rain makes a planting final, even in the middle of a drag" {
   world.undo()
   expect world.has_the_food_of(at_rain) and world.accounts() == (11_000, 480, 480)
 
-  world.plant(:aloe, vec2(3, 0), joins_last: true)
+  world.plant(:aloe, vec2(3, 0), part_of: :last_planting)
   world.undo()
   expect world.has_the_food_of(at_rain)
 }
@@ -152,13 +152,10 @@ test "among hungry insects and the wind, an undo takes just the leaves that a pl
   for _ in 0..120 {
     match rng.below(5) {
       0 | 1 => {
-        (planted, joins_last) = (world.pasture.planted, rng.below(2) == 0)
-        world.plant(
-          Crop.all[rng.below(3)],
-          field.random_place(edit rng) / 4,
-          joins_last: joins_last,
-        )
-        if world.pasture.planted > planted and not joins_last { last += 1 }
+        planted = world.pasture.planted
+        part_of: Planting = if rng.below(2) == 0 { :last_planting } else { :new_planting }
+        world.plant(Crop.all[rng.below(3)], field.random_place(edit rng) / 4, part_of: part_of)
+        if world.pasture.planted > planted and part_of == :new_planting { last += 1 }
         mark_new_leaves(edit marks, world.pasture.leaves, last)
         world.set_wind(rng.below(2) == 0)
       }

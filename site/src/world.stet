@@ -138,13 +138,13 @@ pub fn World.outcome(self) -> Outcome? {
 
 pub fn World.set_wind(edit self, is_sowing: Bool) { @is_wind_sowing = is_sowing }
 
-// Plants a patch, and returns whether any of it took. If so, it begins a new planting unless it
-// `joins_last`, as the later patches of a drag do, and the wind leaves the basket to the player.
+// Plants the player's patch, and returns whether any of it took. If so, it's part of the last
+// planting or begins a new one, and the wind leaves the basket to the player.
 pub fn World.plant(
   edit self,
   crop: Crop,
   center: Vec2,
-  joins_last: Bool = false,
+  part_of: Planting = :new_planting,
 ) -> ignorable Bool {
   claim crop.is_sown(old @pasture, @pasture, center, @season.drought(), @barrens)
   claim @is_wind_sowing == (old @is_wind_sowing and @pasture.planted == old @pasture.planted)
@@ -157,20 +157,35 @@ pub fn World.plant(
     @pasture.undoable[cell]
       == @pasture.leaves[cell]
         - old @pasture.leaves[cell]
-        + if joins_last or not result { old @pasture.undoable[cell] } else { 0 }
+        + if part_of == :last_planting or not result { old @pasture.undoable[cell] } else { 0 }
   }
 
-  planted_before = @pasture.planted
-  @sow(crop, center, if joins_last { :same_planting } else { :new_planting })
-  if @pasture.planted == planted_before { return false }
+  before = copy @pasture
+  cells = @sow(crop, center)
+  if @pasture.planted == before.planted { return false }
+
+  if part_of == :new_planting { @settle_planting() }
+  @pasture.add_to_planting(before)
+  for cell in cells { @greenery.sprout_undoable(cell, crop, before) }
+
   @is_wind_sowing = false
   if @season.number <= score.seasons { @is_played = true }
   true
 }
 
-type Source = wind | new_planting | same_planting
+fn World.sow_by_wind(edit self, crop: Crop, center: Vec2) {
+  claim crop.is_sown(old @pasture, @pasture, center, @season.drought(), @barrens)
 
-fn World.sow(edit self, crop: Crop, center: Vec2, source: Source) {
+  // No undo can reach what the wind sows.
+  claim @pasture.undoable == old @pasture.undoable
+
+  before = copy @pasture
+  cells = @sow(crop, center)
+  for cell in cells { @greenery.sprout_for_good(cell, crop, before) }
+}
+
+// Puts a patch's leaves on the ground, whoever sows it, and returns the cells that gained any.
+fn World.sow(edit self, crop: Crop, center: Vec2) -> List<Cell> {
   claim crop.is_sown(old @pasture, @pasture, center, @season.drought(), @barrens)
 
   // Barren ground never gains a leaf of grass, or one of clover unless it's damp.
@@ -181,23 +196,7 @@ fn World.sow(edit self, crop: Crop, center: Vec2, source: Source) {
     }
   }
 
-  // No undo can reach what the wind sows.
-  claim if source == :wind { @pasture.undoable == old @pasture.undoable }
-
-  before = copy @pasture
-  cells = crop.plant(edit @pasture, center, @season.drought(), @barrens)
-  if source == :wind {
-    for cell in cells { @greenery.sprout_for_good(cell, crop, before) }
-    return
-  }
-
-  if source == :new_planting and @pasture.planted > before.planted {
-    @pasture.settle()
-    @greenery.settle()
-  }
-
-  @pasture.add_to_planting(before)
-  for cell in cells { @greenery.sprout_undoable(cell, crop, before) }
+  crop.plant(edit @pasture, center, @season.drought(), @barrens)
 }
 
 pub fn World.step(edit self) {
@@ -284,7 +283,7 @@ pub fn World.step(edit self) {
   @season.step()
   if @is_wind_sowing
       and wind.next_seed(@pasture, @season, @barrens, edit @rng) is some((crop, place)) {
-    @sow(crop, place, :wind)
+    @sow_by_wind(crop, place)
   }
 
   @traces.step()
@@ -319,8 +318,8 @@ fn World.step_insects(edit self) {
   }
 }
 
-// When the rain comes, the swarm flies off, stripped ground turns barren, and hatchlings join those
-// who stayed green.
+// When the rain comes, the last planting is final, the swarm flies off, stripped ground turns
+// barren, and hatchlings join those who stayed green.
 fn World.change_season(edit self) {
   spec earlier = old @population
   claim every insect in @population.insects {
@@ -343,6 +342,7 @@ fn World.change_season(edit self) {
   claim @reports[old @reports.size].green
     == @population.insects.count(insect => insect.id <= earlier.hatched)
 
+  @settle_planting()
   swarm = @population.remove_marchers()
   for insect in swarm { @traces.add(:flight, insect) }
   @history.record_flight(@seconds())
@@ -358,6 +358,5 @@ fn World.change_season(edit self) {
 
   @season = @season.next()
   @pasture.refill_basket()
-  @greenery.settle()
   @population.hatch_until(@season.climate().insects, edit @rng)
 }

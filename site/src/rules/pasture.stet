@@ -124,12 +124,12 @@ pub spec fn Pasture.is_grazed_from(self, earlier: Pasture, bites: Int) -> Bool {
 }
 
 // Starts a season with a full basket. Whatever is standing stays, since the basket has no room for
-// it.
+// it, so the last planting has to be final.
 pub fn Pasture.refill_basket(edit self) {
+  proved require not @can_undo()
   claim @in_basket == supply and @leaves == old @leaves and @eaten == old @eaten
   claim not @can_undo()
 
-  @settle()
   @in_basket = supply
   @planted_in_past_seasons = @planted
 }

@@ -17,7 +17,7 @@ import ./ticks
 import ./traces { Traces }
 import ./wind
 
-part undo
+part undo, proofs/world
 
 pub type World {
   pub readonly population: Population = Population(),
@@ -101,9 +101,6 @@ pub spec fn World.carries_on_from(self, earlier: World) -> Bool {
     and @pasture.eaten >= earlier.pasture.eaten
     and @tick >= earlier.tick
 }
-
-// The rain comes in the last tick of a season's two minutes.
-spec fn World.is_rain_due(self) -> Bool { @season.tick + 1 >= 120 * 30 }
 
 pub fn World.new(seed: Int) -> World {
   claim result.pasture.in_basket == 11_000 and result.pasture.planted == result.pasture.eaten == 0
@@ -200,84 +197,11 @@ fn World.sow(edit self, crop: Crop, center: Vec2) -> List<Cell> {
 }
 
 pub fn World.step(edit self) {
-  spec before = old @population
-  spec does_rain = (old self).is_rain_due()
-
-  // Each insect has the temper that it was owed, or else has just hatched with a clean record.
-  claim @population.hatched >= before.hatched
-  claim every insect in @population.insects {
-    if insect.id <= before.hatched {
-      any k in 0..before.insects.size { before.becomes(k, insect) }
-    } else {
-      does_rain and insect.temper.is_clean()
-    }
-  }
-
-  // A player who keeps a green insect apart never sees it turn, or grow touchier.
-  claim every k, was in before.insects {
-    every insect in @population.insects {
-      if insect.id == was.id {
-        insect.temper.joins_at == was.temper.joins_at
-          and insect.temper.calms_at == was.temper.calms_at
-          and if insect.is_gregarious() { was.is_gregarious() or before.is_touched(k) }
-      }
-    }
-  }
-
-  // Nobody is lost, except by starving or by flying off with the swarm.
-  claim every k, was in before.insects {
-    @population.has_id(was.id)
-      or was.appetite.is_all_but_empty()
-      or (does_rain and before.next_temper(k).is_gregarious())
-  }
-
-  claim if does_rain {
-    @population.insects.size >= @season.climate().insects
-      and every insect in @population.insects { not insect.is_gregarious() }
-  }
-
-  // The history has the same marchers as the census. At the rain, those have since flown off.
-  claim bands.are_the_same(@history.marchers, @population.marchers())
-  claim if @history.has_outbreak() { @population.marching() > 3 }
-  claim if not does_rain { @history.follows(old @history, @population.marchers()) }
-
-  claim if does_rain {
-    @season.number == old @season.number + 1 and @season.tick == 0 and @pasture.in_basket == 11_000
-  } else {
-    @season.number == old @season.number and @season.tick == old @season.tick + 1
-  }
-
-  // Ground turns barren only at a rain, exactly where it's stripped by the end of that tick.
-  claim every cell: Cell {
-    @barrens.has(cell)
-      == if does_rain { @history.wear.is_stripped(cell) } else { (old @barrens).has(cell) }
-  }
-
-  // The season's row counts those who are still here, and the ground as the rain has left it.
-  claim if does_rain {
-    report = @reports[old @reports.size]
-    report.green == @population.insects.count(insect => insect.id <= before.hatched)
-      and report.barren_percent == @barrens.percent()
-  }
-
-  // Food can't be written off as eaten: that takes a mouth for each leaf.
-  claim @pasture.eaten - old @pasture.eaten <= old @population.insects.size
-  claim if not old @is_wind_sowing { @pasture.planted == old @pasture.planted }
-  claim if not old @is_wind_sowing { before.has_grazed(@population, old @pasture, @pasture) }
-
-  // While a cell has any of the last planting, its other food stays whole, so an undo leaves all
-  // that was there before. The rain makes a planting final.
-  claim every cell: Cell {
-    @pasture.undoable[cell] == 0 or @pasture.settled(cell) >= (old @pasture).settled(cell)
-  }
-
-  claim if does_rain {
-    every cell: Cell { @pasture.undoable[cell] == 0 }
-  }
-
-  claim if not does_rain and not old @is_wind_sowing {
-    @pasture.is_grazed_from(old @pasture, before.insects.size)
-  }
+  claim @has_the_insects_due_after(old self)
+  claim @has_the_history_due_after(old self)
+  claim @has_the_season_due_after(old self)
+  claim @has_the_ground_due_after(old self)
+  claim @has_the_food_due_after(old self)
 
   @tick += 1
   @season.step()
@@ -290,7 +214,7 @@ pub fn World.step(edit self) {
   @step_insects()
   @greenery.step(@pasture)
   @history.record(@population.marchers(), @seconds())
-  prove @season.is_over() == does_rain
+  prove @season.is_over() == (old self).is_rain_due()
   prove @carries_on_from(old self)
   if @season.is_over() { @change_season() }
 }

@@ -4,7 +4,7 @@ import ./rules/grid { cell_count }
 import ./rules/pasture { supply }
 import ./rules/wear { Wear }
 
-fn World.without_wind() -> World { World { ..World(1), is_wind_sowing: false } }
+fn World.without_wind(seed: Int = 1) -> World { World { ..World(seed), is_wind_sowing: false } }
 
 fn World.run_for(edit self, seconds: Int) {
   for _ in 0..seconds * ticks.per_second { @step() }
@@ -25,10 +25,18 @@ fn World.tend_for(edit self, seconds: Int, keep_standing: Int, crop: Crop = :gra
 }
 
 // A band of at least 25, from a single clump.
-fn World.provoked() -> World {
-  var world = World.without_wind()
+fn World.provoked(seed: Int = 1) -> World {
+  var world = World.without_wind(seed: seed)
   world.plant(:aloe, vec2(0, 0))
   while world.population.marching() < 25 { world.step() }
+  world
+}
+
+// The band has finished its clump, and has had three seconds to leave it.
+fn World.with_a_hungry_band(seed: Int = 1) -> World {
+  var world = World.provoked(seed: seed)
+  while world.pasture.standing() > 0 { world.step() }
+  world.run_for(3)
   world
 }
 
@@ -370,12 +378,9 @@ test "even if every insect starves, the rain hatches more" {
   expect (world.population.insects.size, world.starved_this_season) == (360, 0)
 }
 
-test "a hungry band keeps together, marches one way, and recruits where there's no food" {
+test "a hungry band keeps together and marches one way" {
   set_time_limit(2m)
-  var world = World.provoked()
-  while world.pasture.standing() > 0 { world.step() }
-  world.run_for(3)
-  before = world.population.marching()
+  var world = World.with_a_hungry_band()
   world.run_for(10)
 
   band = world.population.figures().filter(figure => figure.is_gregarious)
@@ -384,7 +389,25 @@ test "a hungry band keeps together, marches one way, and recruits where there's 
       other => (other.at - one.at).length() < 6 and other.facing.dot(one.facing) > 0.7
     ) > 3
   )
-  expect band.size > before and in_step > band.size * 3 / 4
+  expect in_step > band.size * 3 / 4
+}
+
+// Others calm or starve meanwhile, so the band needn't grow.
+test "a hungry band recruits where there's no food" {
+  set_time_limit(2m)
+  var world = World.with_a_hungry_band(seed: each(1..=12)), recruits = 0
+  for _ in 0..10 * ticks.per_second {
+    before = copy world.population
+    world.step()
+    marchers = Set.of(world.population.marchers().map(marcher => marcher.id))
+    recruits += before.insects.count(one => {
+      not one.is_gregarious()
+        and marchers.has(one.id)
+        and before.marchers().any(marcher => (marcher.at - one.body.at).length() < 1.5)
+    })
+  }
+
+  expect recruits > 0 and world.pasture.standing() == 0
 }
 
 test "a band that's fed on wide grass slowly calms" {

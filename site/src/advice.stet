@@ -24,11 +24,11 @@ fn most_urgent(world: World) -> Hint {
   claim if result.needs_leaves { world.pasture.in_basket > 0 }
   claim if result == :empty { world.pasture.in_basket == 0 }
   claim if result == :calm { world.population.marching() == 0 }
-  claim if result is :outbreak | :no_grass { world.history.has_outbreak() }
+  claim if result is :outbreak | :no_grass { world.history.has_ongoing_outbreak() }
   claim (result == :silent) == world.population.insects.is_empty()
 
   // An outbreak is reported whoever is sowing, and grass is recommended just if it can take.
-  claim if world.history.has_outbreak() and world.pasture.in_basket > 0 {
+  claim if world.history.has_ongoing_outbreak() and world.pasture.in_basket > 0 {
     result is :outbreak | :no_grass | :silent
   }
 
@@ -42,7 +42,7 @@ fn most_urgent(world: World) -> Hint {
   (insects, pasture) = (world.population.insects, world.pasture)
   if insects.is_empty() { return :silent }
   if pasture.in_basket == 0 { return :empty }
-  if world.history.has_outbreak() {
+  if world.history.has_ongoing_outbreak() {
     return if can_take_grass(world) { :outbreak } else { :no_grass }
   }
 

@@ -9,7 +9,7 @@ test "the advice follows a game from bare ground to an outbreak and an empty bas
   expect for_world(world).starts_with("All is calm")
   while for_world(world).starts_with("All is calm") { world.step() }
   expect for_world(world).starts_with("Orange legs")
-  while not world.history.has_outbreak() { world.step() }
+  while not world.history.has_ongoing_outbreak() { world.step() }
   expect for_world(world).starts_with("A band is recruiting")
   for x in -60..60 { world.plant(:aloe, vec2(F32(x), 20)) }
   expect for_world(world).starts_with("The basket is empty")

@@ -12,14 +12,14 @@ import ./commands
 import ./current
 import ./game
 import ./hand
+import ./panels/bottom_bar { FoodAccounts, Tools }
 import ./panels/card { ResultCard }
-import ./panels/census { Advice, Calendar, Census }
 import ./panels/controls { Controls, ZoomButtons }
 import ./panels/guide { Guide }
 import ./panels/journal { Journal }
 import ./panels/lens { StudyCard }
 import ./panels/markers { OutbreakMarkers }
-import ./panels/toolbar { FoodAccounts, Tools }
+import ./panels/top_bar { Advice, Calendar, Census }
 import ./rules/pasture { Pasture }
 import ./world { World }
 

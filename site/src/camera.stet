@@ -74,6 +74,8 @@ pub fn Camera.drag(edit self, from: Vec2, to: Vec2, factor: F32) {
 
 pub fn Camera.zoom_by(edit self, factor: F32) { @drag(@middle(), @middle(), factor) }
 
+pub fn Camera.show_all(edit self) { (@zoom, @center) = (1, Vec2.zero()) }
+
 // Pans until a place is well inside the window, or as near to that as the camera can go.
 pub fn Camera.bring_into_view(edit self, place: Vec2) {
   pixel = @pixel_of(place)

@@ -28,7 +28,7 @@ test "a zoom keeps the same place under the pointer, and zooming out shows the w
 
   camera.drag(pointer, vec2(90_000, 0), 100)
   expect camera.zoom == closest_zoom and field.is_inside(camera.center)
-  camera.zoom_by(0)
+  if each(false, true) { camera.show_all() } else { camera.zoom_by(0.1) }
   expect camera.place_under(pointer) == place
 }
 

@@ -26,7 +26,9 @@ pub table Pace | rate: F64 {
 pub var pace = Pace.steady
 pub var camera = Camera()
 pub var study: Study? = none
-pub var recalled_outbreak: Int? = none
+
+// The number of the outbreak whose ground is picked out, while the rest is dimmed.
+pub var picked_out: Int? = none
 
 pub data Card { outcome: Outcome, earlier_best: Score? }
 
@@ -84,7 +86,7 @@ pub fn toggle_pace(chosen: Pace) {
 pub fn start_over() {
   current.start_over()
   @card = none
-  @recalled_outbreak = none
+  @picked_out = none
   end_study()
 }
 
@@ -99,10 +101,10 @@ pub fn begin_study(place: Vec2) {
 }
 
 pub fn end_study() {
-  if @study.take() is not none { zoom_by(0) }
+  if @study.take() is not none { show_all() }
 }
 
-pub fn recall(outbreak: Int?) { @recalled_outbreak = outbreak }
+pub fn pick_out(outbreak: Int?) { @picked_out = outbreak }
 
 pub fn drag_camera(from: Vec2, to: Vec2, factor: F32) {
   @is_following = false
@@ -119,9 +121,14 @@ pub fn zoom_by(factor: F32) {
   @camera.zoom_by(factor)
 }
 
+pub fn show_all() {
+  @is_following = false
+  @camera.show_all()
+}
+
 pub fn draw(canvas: HTMLCanvasElement, clearing: Clearing, sights: Sights?) {
   graphics.resize_to_display(canvas)
   @camera.resize(vec2(F32(canvas.client_width), F32(canvas.client_height)), clearing)
-  highlights = scene.Highlights { sights, insect_at: studied_place(), outbreak: @recalled_outbreak }
+  highlights = scene.Highlights { sights, insect_at: studied_place(), outbreak: @picked_out }
   scene.draw(canvas, current.world, @camera, F32(@between), highlights)
 }

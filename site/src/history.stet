@@ -43,7 +43,9 @@ pub type History {
 
 pub fn History.new() -> History { History { tracks: List.filled(cell_count, Track {}) } }
 
-pub fn History.has_outbreak(self) -> Bool { @outbreaks.any(outbreak => outbreak.ended is none) }
+pub fn History.has_ongoing_outbreak(self) -> Bool {
+  @outbreaks.any(outbreak => outbreak.ended is none)
+}
 
 // No ground has healed, every outbreak still has its place and its footprint, and those that were
 // over are just as they were.
@@ -93,7 +95,7 @@ pub fn History.record(edit self, seen: [Marcher], seconds: F32) {
 
 // Records that every marcher has flown off.
 pub fn History.record_flight(edit self, seconds: F32) {
-  claim @keeps_all_of(old self) and not @has_outbreak() and @marchers.is_empty()
+  claim @keeps_all_of(old self) and not @has_ongoing_outbreak() and @marchers.is_empty()
   claim identical(@wear, old @wear) and @outbreaks.size == old @outbreaks.size
 
   @marchers = []

@@ -96,7 +96,7 @@ test "what the wind sows over a planting outlasts its undo, and shows as its own
 test "an undo leaves what's been eaten, and the outbreak that it caused" {
   var world = World.provoked()
   before = copy world
-  expect 0 < before.pasture.eaten < 480 and before.history.has_outbreak()
+  expect 0 < before.pasture.eaten < 480 and before.history.has_ongoing_outbreak()
   world.undo()
   expect world.accounts() == (11_000 - before.pasture.eaten, before.pasture.eaten, 0)
   expect world.population == before.population and world.history == before.history

@@ -260,7 +260,9 @@ fn World.change_season(edit self) {
   claim @season.number == old @season.number + 1 and @season.tick == 0
   claim @pasture.in_basket == 11_000 and @carries_on_from(old self)
   claim every cell: Cell { @pasture.undoable[cell] == 0 }
-  claim @population.marching() == 0 and not @history.has_outbreak() and @history.marchers.is_empty()
+  claim @population.marching() == 0
+    and not @history.has_ongoing_outbreak()
+    and @history.marchers.is_empty()
   claim every cell: Cell { @barrens.has(cell) == @history.wear.is_stripped(cell) }
   claim @reports[old @reports.size].barren_percent == @barrens.percent()
   claim @reports[old @reports.size].green

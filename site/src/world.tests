@@ -178,7 +178,7 @@ test "on a field that's all barren, the wind sows clover and aloe, and no grass"
 test "an outbreak that the rain cuts short still has stripped ground to show" {
   var world = World.without_wind()
   world.plant(:aloe, vec2(0, 0))
-  while not world.history.has_outbreak() { world.step() }
+  while not world.history.has_ongoing_outbreak() { world.step() }
   world = world.on_the_eve_of_rain()
   world.run_for(1)
 
@@ -316,7 +316,7 @@ test "left to the wind, a swarm forms and flies off, and the next season starts 
 
   worn = world.history.wear.footfalls.sum()
   world.step()
-  expect not world.history.has_outbreak() and world.history.wear.footfalls.sum() == worn > 0
+  expect not world.history.has_ongoing_outbreak() and world.history.wear.footfalls.sum() == worn > 0
 }
 
 test "the four years come round again, and every insect and leaf is accounted for" {

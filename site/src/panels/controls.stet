@@ -41,7 +41,12 @@ pub view ZoomButtons() {
     <zoom.Buttons
       can_zoom_in={game.camera.zoom < closest_zoom}
       can_zoom_out={game.camera.zoom > 1}
-      on.zoom={game.zoom_by(F32(value))}
+      on.zoom={press_zoom_button(value)}
     />
   </div>
+}
+
+// The buttons give a factor to zoom by, or 0 for "Show all".
+fn press_zoom_button(factor: F64) {
+  if factor == 0 { game.show_all() } else { game.zoom_by(F32(factor)) }
 }

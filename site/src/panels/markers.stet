@@ -23,22 +23,22 @@ pub view OutbreakMarkers() {
       style.top="{F64(pixel.y)}px"
       on.pointerdown={
         hand.press(event, :marker)
-        @tap_picks_out = if event.touch { game.recalled_outbreak != outbreak.number } else { none }
+        @tap_picks_out = if event.touch { game.picked_out != outbreak.number } else { none }
       }
       on.pointermove={hand.move(event, :marker)}
       on.click={
         is_by_key = event.click_count == 0
         if not is_by_key and @tap_picks_out is some(picks_out) {
-          game.recall(if picks_out { outbreak.number } else { none })
+          game.pick_out(if picks_out { outbreak.number } else { none })
         }
       }
       on.pointerenter={
         hand.enter(event, :marker)
-        if not event.touch { game.recall(outbreak.number) }
+        if not event.touch { game.pick_out(outbreak.number) }
       }
-      on.pointerleave={if not event.touch { game.recall(none) }}
-      on.focus={game.recall(outbreak.number)}
-      on.blur={game.recall(none)}
+      on.pointerleave={if not event.touch { game.pick_out(none) }}
+      on.focus={game.pick_out(outbreak.number)}
+      on.blur={game.pick_out(none)}
     >
       "{outbreak.number}"
     </button>

@@ -49,7 +49,7 @@ spec fn World.has_the_insects_due_after(self, earlier: World) -> Bool {
 // The history has the same marchers as the census. At the rain, those have since flown off.
 spec fn World.has_the_history_due_after(self, earlier: World) -> Bool {
   bands.are_the_same(@history.marchers, @population.marchers())
-    and (if @history.has_outbreak() { @population.marching() > 3 })
+    and (if @history.has_ongoing_outbreak() { @population.marching() > 3 })
     and if not earlier.is_rain_due() { @history.follows(earlier.history, @population.marchers()) }
 }
 

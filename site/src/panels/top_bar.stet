@@ -1,4 +1,4 @@
-// The bar along the top: the season, and how the insects are faring.
+// The bar along the top: the season, the advice, and how the insects are faring.
 import ../advice
 import ../current
 import ../score

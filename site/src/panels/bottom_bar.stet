@@ -11,7 +11,7 @@ pub view Tools() {
         class="ghost"
         aria-label={crop.label}
         aria-pressed={hand.tool == :seeds(crop)}
-        data-tip={advice(crop)}
+        data-tip={tooltip(crop)}
         on.click={hand.choose(:seeds(crop))}
       >
         match crop {
@@ -50,7 +50,7 @@ table summary(crop: Crop) -> Str {
   :aloe   => "a rich clump"
 }
 
-table advice(crop: Crop) -> Str {
+table tooltip(crop: Crop) -> Str {
   :grass  => "Keeps them apart, but takes only on dark, damp ground, and never where it's barren."
   :clover => "Takes some way beyond the damp, but on barren ground only where it's damp. Plant several at once, or they'll all come to one."
   :aloe   => "Takes anywhere, even on barren ground, and draws a crowd from far around."

@@ -1,5 +1,6 @@
 // What a field's first four seasons come to.
 import ./season { Report }
+import ./verdict
 
 pub const seasons = 4
 
@@ -24,11 +25,4 @@ spec fn green_in(index: Size, reports: [Report]) -> Int {
 
 pub fn describe(score: Int) -> Text { "{score.with_commas()} of {highest.with_commas()}" }
 
-pub fn Outcome.verdict(self) -> Str { verdict_for(@score * 100 / highest) }
-
-table verdict_for(percent: Int) -> Str {
-  95..=100 => "A perfect peace"
-  75..=94  => "Four good years"
-  40..=74  => "Four troubled years"
-  else     => "A disaster"
-}
+pub fn Outcome.verdict(self) -> Str { verdict.for_percent(@score * 100 / highest).on_four_years }

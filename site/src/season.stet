@@ -3,6 +3,7 @@
 import fields { Fields }
 import shading { mix, smoothstep }
 import ./ticks
+import ./verdict
 
 pub const length_in_seconds = 120
 const length_in_ticks = length_in_seconds * ticks.per_second
@@ -66,12 +67,6 @@ pub Report is Fields
 pub fn Report.percent_green(self) -> Int { @green * 100 / (@green + @swarmed + @starved) }
 
 pub fn Report.headline(self) -> Text {
-  "{verdict(@percent_green())}: {@green} stayed green, {@swarmed} flew off and {@starved} starved."
-}
-
-table verdict(percent_green: Int) -> Str {
-  95..=100 => "A perfect peace"
-  75..=94  => "A good season"
-  40..=74  => "A troubled season"
-  else     => "A disaster"
+  words = verdict.for_percent(@percent_green()).on_a_season
+  "{words}: {@green} stayed green, {@swarmed} flew off and {@starved} starved."
 }

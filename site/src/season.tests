@@ -12,3 +12,26 @@ test "once the rain has soaked in, the ground dries all season" {
     expect Season { number, tick: tick + 1 }.drought() > Season { number, tick }.drought()
   }
 }
+
+fn verdict_of(green: Int) -> Text {
+  report = Report {
+    number: 1,
+    title: "",
+    green,
+    swarmed: 100 - green,
+    starved: 0,
+    barren_percent: 0,
+  }
+
+  report.headline().cut(':').0
+}
+
+test verdict_of {
+  100 => "A perfect peace"
+  95  => "A perfect peace"
+  94  => "A good season"
+  75  => "A good season"
+  74  => "A troubled season"
+  40  => "A troubled season"
+  39  => "A disaster"
+}

@@ -32,6 +32,7 @@ fn most_urgent(world: World) -> Hint {
     result is :outbreak | :no_grass | :silent
   }
 
+  // The 80 is a full cell, spelled out so that a change to `cell_capacity` breaks this proof.
   claim if result is :outbreak | :no_grass {
     (result == :outbreak) == any cell: Cell {
       Crop.grass.grows_at(field.center_of(cell), world.season.drought(), world.barrens.has(cell))

@@ -47,6 +47,8 @@ pub spec fn Crop.is_sown(
   }
 }
 
+// A cell is full at 80 leaves. That's spelled out so that a change to `cell_capacity` breaks a
+// proof.
 spec fn has_gained_if_it_could(cell: Cell, before: Pasture, after: Pasture) -> Bool {
   gain = after.leaves[cell] - before.leaves[cell]
   gain > 0 or (gain == 0 and (after.leaves[cell] == 80 or after.in_basket == 0))

@@ -109,6 +109,8 @@ fn History.begin_outbreaks(edit self, origins: [Vec2], marchers: [Marcher], seco
   }
 
   claim identical(@marchers, old @marchers) and @outbreaks.size == known + origins.size
+
+  // The 180 is spelled out so that a change to `onset_footfalls` breaks this proof.
   claim every cell: Cell {
     @wear.footfalls[cell]
       == old @wear.footfalls[cell] + count_in(cell, bands.members_after(known, marchers)) * 180

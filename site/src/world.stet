@@ -1,4 +1,8 @@
 // The whole world, as one plain value. It knows nothing of the page or the GPU.
+//
+// Claims here and elsewhere spell out the rules' numbers, such as 11_000 leaves or 4 seasons, where
+// the code has constants. That's so that a changed constant breaks a proof, and not a rule
+// unnoticed.
 import random { Rng }
 import shading { Vec2 }
 import ./bands

@@ -23,7 +23,9 @@ spec fn count_in(cell: Cell, marchers: [Marcher]) -> Int {
 }
 
 // Since `earlier`, each cell has had one tick's wear from each marcher in it, and the onset's from
-// each founder. Each footprint has had that of its own members, and no other.
+// each founder. Each footprint has had that of its own members, and no other. The onset's 180 is
+// spelled out so that a change to `onset_footfalls` breaks a proof. A new outbreak's members are
+// all founders, so each has done 181: the onset's 180, and 1 for the tick itself.
 spec fn History.is_worn_since(self, earlier: History) -> Bool {
   known = earlier.outbreaks.size
   founders = bands.members_after(known, @marchers)

@@ -1,7 +1,8 @@
 // What a tick owes the world, in the terms that its claims use. `earlier` is the world a tick ago.
 part of world
 
-// The rain comes in the last tick of a season's two minutes.
+// The rain comes in the last tick of a season's 120 seconds, at 30 ticks each. These are spelled
+// out so that a change to season.stet's or ticks.stet's constant breaks a proof.
 spec fn World.is_rain_due(self) -> Bool { @season.tick + 1 >= 120 * 30 }
 
 spec fn World.has_the_insects_due_after(self, earlier: World) -> Bool {

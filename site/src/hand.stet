@@ -1,7 +1,6 @@
-// What the player's pointer and keys do to the field.
-import shading { Vec2, vec2 }
-import extra/gestures { Motion, Pointers }
-import ./closing
+// The tool that's in the player's hand, and where it's aimed. basin.stet works it by the pointer,
+// and commands.stet by the keys.
+import shading { Vec2 }
 import ./crops { Crop }
 import ./current
 import ./draw/reticle { Aim, Sights }
@@ -17,14 +16,9 @@ pub type Surface = ground | marker
 // is `away` while it's on a bar or outside the window.
 type Cursor = away | on_ground(Vec2) | on_marker(Vec2) | by_keys(Vec2)
 
-// What's being moved by the pointers that are down.
-type Grip = tool | camera | nothing
-
 pub var tool = Tool.seeds(:grass)
 
-var pointers = Pointers.new()
 var cursor = Cursor.away
-var grip = Grip.nothing
 var stroke = Stroke()
 
 pub fn choose(chosen: Tool) {
@@ -61,73 +55,27 @@ pub fn nudge(direction: Vec2) {
 // This is a planting of its own, even in the middle of a drag.
 pub fn use_at_aim() {
   if @cursor is :on_marker(_) { return }
-  @stroke = Stroke()
+  begin_stroke()
   use_tool(aimed_pixel())
   @stroke.end_planting()
 }
 
-// Two fingers or another button move the camera. The last finger of a pinch plants nothing, and a
-// press that's on a marker, or repeats the click that closed a dialog, counts only in a pinch.
-pub fn press(event: PointerEvent, surface: Surface) {
-  @pointers.press(in_window(event))
-  reaches_ground = surface == :ground and not closing.is_repeat(event)
-  @grip = grip_of(@pointers.count(), event.button, reaches_ground)
-  point(event, surface)
-  @stroke = Stroke()
-}
-
-table grip_of(pointer_count: Int, button: Int, reaches_ground: Bool) -> Grip {
-  1 | 0 | true  => :tool
-  1 | _ | false => :nothing
-  _ | _ | _     => :camera
-}
-
-pub fn move(event: PointerEvent, surface: Surface) {
-  point(event, surface)
-  motion = @pointers.move(in_window(event)) else return
-  match @grip {
-    :tool => if @tool == :lens { pan(motion) } else { sow_along(motion) }
-    :camera => pan(motion)
-    :nothing => {}
-  }
+pub fn point(surface: Surface, pixel: Vec2) {
+  @cursor = if surface == :ground { :on_ground(pixel) } else { :on_marker(pixel) }
 }
 
 // A marker or a dialog may come or go under a resting pointer. That leaves the keys their aim.
-pub fn enter(event: PointerEvent, surface: Surface) {
-  if @cursor is not :by_keys(_) { point(event, surface) }
+pub fn enter(surface: Surface, pixel: Vec2) {
+  if @cursor is not :by_keys(_) { point(surface, pixel) }
 }
-
-fn point(event: PointerEvent, surface: Surface) {
-  at = pixel(event.client_x, event.client_y)
-  @cursor = if surface == :ground { :on_ground(at) } else { :on_marker(at) }
-}
-
-pub fn lift(event: PointerEvent) {
-  is_tap = @pointers.lift(in_window(event))
-  if is_tap and @grip == :tool { use_tool(pixel(event.client_x, event.client_y)) }
-}
-
-pub fn cancel(event: PointerEvent) { @pointers.cancel(event) }
-
-// Whatever is held down does nothing more until it's pressed again.
-pub fn let_go() { @pointers = Pointers.new() }
 
 pub fn leave() { @cursor = :away }
 
-pub fn turn_wheel(event: PointerEvent) { pan(gestures.wheel(in_window(event), always_zooms: true)) }
+// What's planted from here on is a new planting.
+pub fn begin_stroke() { @stroke = Stroke() }
 
-fn pan(motion: Motion) {
-  to = pixel(motion.x, motion.y)
-  game.drag_camera(to - pixel(motion.dx, motion.dy), to, F32(motion.scale))
-}
-
-fn sow_along(motion: Motion) {
-  use_tool(pixel(motion.x - motion.dx, motion.y - motion.dy))
-  use_tool(pixel(motion.x, motion.y))
-}
-
-fn use_tool(at_pixel: Vec2) {
-  place = game.camera.place_under(at_pixel)
+pub fn use_tool(pixel: Vec2) {
+  place = game.camera.place_under(pixel)
   match @tool {
     :seeds(crop) => for patch in @stroke.extend(place, crop) {
       if current.plant(crop, patch, @stroke.planting) { @stroke.take_root() }
@@ -135,10 +83,3 @@ fn use_tool(at_pixel: Vec2) {
     :lens => game.begin_study(place)
   }
 }
-
-// An event's own x and y are from the corner of its handler's element, which may be a marker.
-fn in_window(event: PointerEvent) -> PointerEvent {
-  PointerEvent { ..event, x: event.client_x, y: event.client_y }
-}
-
-fn pixel(x: F64, y: F64) -> Vec2 { vec2(F32(x), F32(y)) }

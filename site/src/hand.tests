@@ -1,11 +1,55 @@
+// Aiming by the keys, and S.
 import shading { Vec2, vec2 }
 import test_tabs { BrowserTab, css, wait }
-import ./helpers/picture { picture_around }
+import ./helpers/picture { color_at, count_near, draw_a_frame, picture_around }
 import ./helpers/pointer { click_at, click_here, pixel_of, point_at }
 import ./helpers/readings { food }
-import ./helpers/tabs { open_paused_field }
+import ./helpers/tabs { open_field, open_paused_field }
 
 with test_tabs
+
+test "the keys alone can aim and plant" {
+  set_time_limit(12m)
+  tab = open_field(:wind_off)
+  wait(400ms)
+  for key in "3 right right right right right up up s".words() { tab.press(key) }
+  expect food(tab)[1] == "480"
+
+  // The ring is moved aside, since it tints what's under it.
+  for _ in 0..5 { tab.press("left") }
+  wait(1s)
+  draw_a_frame(tab)
+  expect count_near(tab, vec2(10, -4), 3, color => color.is_plant_green()) > 12
+
+  // The lens is aimed with a pale cross.
+  expect color_at(tab, vec2(0, -4)).brightness() < 200
+  tab.press("4")
+  draw_a_frame(tab)
+  expect color_at(tab, vec2(0, -4)).brightness() > 200
+}
+
+test "the keys can do what a click does, with any tool and out of sight of a zoomed view" {
+  set_time_limit(12m)
+  tool_key = each("1", "2", "3", "4")
+  (by_mouse, by_keys) = (open_field(:wind_off), open_field(:wind_off))
+  for tab in [by_mouse, by_keys] {
+    tab.press("p")
+    tab.press(tool_key)
+  }
+
+  wait(400ms)
+  outcome = css(".food dd, .study h2")
+  click_at(by_mouse, vec2(-40, -10))
+  expect by_keys.texts(outcome) != by_mouse.texts(outcome)
+
+  for _ in 0..2 { by_keys.press_in("Zoom in", "enter") }
+  for _ in 0..5 { by_keys.press("up") }
+  by_keys.key_down("left")
+  for _ in 1..20 { by_keys.key_repeat("left") }
+  by_keys.key_up("left")
+  by_keys.press("s")
+  expect by_keys.texts(outcome) == by_mouse.texts(outcome)
+}
 
 const middle = vec2(0, 0)
 

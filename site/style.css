@@ -91,6 +91,7 @@ canvas { position: fixed; inset: 0; width: 100%; height: 100%; cursor: crosshair
 .study p { margin: 0; color: var(--faded); font-size: 12px; }
 .study > svg { display: block; width: 100%; margin-block: 6px; }
 
+/* The least width has room for the longest advice on two lines. */
 .advice {
   flex: 1 1 0;
   align-self: center;
@@ -108,7 +109,6 @@ canvas { position: fixed; inset: 0; width: 100%; height: 100%; cursor: crosshair
 
 .notes { width: min(45rem, 94vw); max-width: none; }
 .notes h2 { font-family: var(--font-heading); font-size: 26px; font-weight: 500; }
-.toasts { --toasts-inset: 76px 16px auto auto; }
 .notes h2:focus { outline: none; }
 .notes .stats { display: flex; flex-wrap: wrap; gap: 8px 20px; }
 .notes .stats div { flex: auto; }
@@ -118,40 +118,76 @@ canvas { position: fixed; inset: 0; width: 100%; height: 100%; cursor: crosshair
 .result { padding-block-end: 0; }
 .result footer { position: sticky; bottom: 0; z-index: 3; margin: 0; padding-block: 12px; background: inherit; }
 
-/* On a narrow screen, the advice gets a line of its own and the tools lose their captions. */
-@media (width < 1100px) {
+/* Toasts hang in the top right corner, about where the top bar ends. Each window has one of these. */
+.toasts { --toasts-inset: var(--top-and-right) auto auto; }
+@media (width >= 1100px) and (height >= 500px) { .toasts { --top-and-right: 76px 16px; } }
+@media (390px <= width < 1100px) and (height >= 500px) { .toasts { --top-and-right: 104px 8px; } }
+@media (width >= 390px) and (height < 500px) { .toasts { --top-and-right: 60px 8px; } }
+@media (width < 390px) { .toasts { --top-and-right: 128px 8px; } }
+
+/* The layout above is for a wide window. No window has both of the two below. If you change where a
+   layout or a row begins, change the sizes in src/helpers/layout.tests too. */
+
+/* In a window of middling width, the advice gets a row of its own and the tools lose their captions. */
+@media (840px <= width < 1100px) and (height >= 500px) {
   header.bar { display: grid; grid-template: auto 22px / max-content auto max-content; }
-  .advice { flex-basis: 100%; grid-column: 1 / -1; order: 1; max-width: none; margin: 0; padding: 3px 6px; font-size: 13px; line-height: 16px; }
+  .advice { grid-column: 1 / -1; order: 1; max-width: none; margin: 0; padding: 3px 6px; font-size: 13px; line-height: 16px; }
   .tools small { display: none; }
-  .toasts { --toasts-inset: 104px 8px auto auto; }
   .figures div { min-width: 66px; }
 }
 
-/* On a phone, the bars are as thin as they can be. The rows break by each panel's flex-basis, which
-   has room for the longest that its text gets. */
+/* On a phone, the bars are as thin as they can be. src/panels/journal.stet has these two limits too,
+   to choose the seasons' columns, so change both files together. */
 @media (width < 840px) or (height < 500px) {
-  .bar, header.bar { display: flex; flex-wrap: wrap; gap: 3px; }
+  /* The rows break by each panel's width, which has room for the longest that its text gets. */
+  .bar {
+    --calendar-width: 226px; /* "Season 3 of 4 · The crowded year · rain in 2:00" */
+    --title-width: 160px; /* "When Grasshoppers Touch", over that line broken in two */
+    --controls-width: 136px; /* the six buttons, at their narrowest */
+    --census-width: 184px; /* "Solitary", "Marching", "Famished" and "Starved" */
+    --tools-width: 312px; /* "Grass", "Clover", "Aloe", "Lens" and "Wind sows" */
+    --food-width: 244px; /* a full basket, and what's planted and eaten in six figures */
+    flex-wrap: wrap;
+    gap: 3px;
+  }
   header.bar { padding: 4px 4px 0; }
   footer.bar { padding: 0 4px 4px; }
   .bar .panel { flex-grow: 1; justify-content: space-around; min-width: 0; padding: 2px 3px; border-radius: 10px; }
+  .bar .calendar { flex-basis: var(--calendar-width); align-content: center; padding-inline: 6px; }
+  .bar .controls { flex: 2 1 var(--controls-width); padding-inline: 1px; }
+  .bar .census { flex-basis: var(--census-width); }
+  footer.bar .tools { flex-basis: var(--tools-width); }
+  .bar .food { flex-basis: var(--food-width); }
+
+  /* The advice's type shrinks until its longest line fits across the window. */
+  .bar .advice { flex-grow: 4; align-self: stretch; max-width: none; min-height: 18px; margin: 0; font-size: min(12px, 2.9vw); line-height: 14px; }
+
+  /* These two have words that change, which mustn't change their sizes. */
   .calendar, .advice { contain: size; }
-  .bar .calendar { flex-basis: 226px; align-content: center; padding-inline: 6px; }
+
+  /* Only a window that's low and wide has room for the advice in the top row, and for the captions. */
+  @media (width < 1100px) {
+    .bar .advice { flex-basis: 100%; order: 1; }
+    .tools small { display: none; }
+  }
+
+  /* Held upright, a small phone has room for the season or the advice only on two lines. */
+  @media (width < 390px) {
+    .bar .calendar { flex-basis: var(--title-width); min-height: 44px; }
+    .bar .advice { min-height: 32px; font-size: 12px; }
+  }
+
   .calendar h1 { font-size: 14px; line-height: 16px; }
   .calendar p { font-size: 10px; line-height: 12px; }
-  .bar .advice { flex-grow: 4; align-self: stretch; max-width: none; min-height: 18px; font-size: min(12px, 2.9vw); line-height: 14px; }
   .tools { gap: 0; }
   .tools button { flex: none; height: 34px; min-height: 0; gap: 3px; padding-inline: 5px; font-size: 13px; }
   .tools svg { width: 16px; height: 16px; }
-  .bar .controls { flex: 2 1 136px; padding-inline: 1px; }
   .controls button { flex: 0 1 26px; width: 22px; padding-inline: 0; }
   .wind { gap: 4px; padding-inline: 2px; font-size: 11px; line-height: 1.15; }
-  .bar .figures { flex-basis: 184px; }
-  .bar .food { flex-basis: 244px; }
   .figures div { flex: auto; min-width: 0; padding-inline: 2px; }
   .figures div::before { left: -4px; font-size: 12px; }
   .figures dt { font-size: 10px; }
   .figures dd { font-size: 14px; }
-  footer.bar .tools { flex-basis: 312px; }
   .study { bottom: 0; left: 4px; width: 230px; }
   .zoom { right: -4px; bottom: -8px; }
   .zoom > * { flex-direction: column; }
@@ -167,15 +203,4 @@ canvas { position: fixed; inset: 0; width: 100%; height: 100%; cursor: crosshair
   .result > * { margin-block: 0 6px; }
   .result .stats div { padding-block-start: 6px; }
   .result footer { padding-block: 8px; }
-}
-
-@media (height < 500px) {
-  .toasts { --toasts-inset: 60px 8px auto auto; }
-}
-
-/* Held upright, a small phone has room for the season or the advice only on two lines. */
-@media (width < 390px) {
-  .bar .calendar { flex-basis: 160px; min-height: 44px; }
-  .bar .advice { min-height: 32px; font-size: 12px; }
-  .toasts { --toasts-inset: 128px 8px auto auto; }
 }

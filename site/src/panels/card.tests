@@ -136,6 +136,11 @@ test "the card gives the earlier best, fits any window, and can start a new fiel
     expect parts[1..].all(part => parts[1..].count(other => other.overlaps(part)) == 1)
     expect not tab.overflows_horizontally(css(card)) and tab.has_text(css(card), "The long drought")
     expect not tab.overflows_horizontally(css(".seasons")) and cells_in_view(tab) >= 6
+
+    // style.css thins the rows, and journal.stet drops the sorting, in just the same windows.
+    is_phone = width < 840 or height < 500
+    expect (tab.bounding_boxes(css(".seasons tbody tr"))[0].height < 30) == is_phone
+    expect (tab.count(css(".seasons thead button")) == 0) == is_phone
   }
 
   tab.click("New field")

@@ -7,6 +7,11 @@ import ../history { Outbreak }
 import ../score
 import ../season { Report, length_in_seconds }
 
+// In a window that's narrower or lower than these, style.css has its layout for a phone. Change
+// both files together.
+const phone_width: F32 = 840
+const phone_height: F32 = 500
+
 pub view Journal(on.close) {
   live reports = current.world.reports
   live outbreaks = current.world.history.outbreaks
@@ -51,8 +56,7 @@ view Standing() {
 }
 
 pub view Seasons(reports: List<Report>) {
-  // This is where style.css changes to its layout for a phone.
-  live is_phone = game.camera.window.x < 840 or game.camera.window.y < 500
+  live is_phone = game.camera.window.x < phone_width or game.camera.window.y < phone_height
   live columns = [
     column("number", if @is_phone { "No." } else { "Season" }, width: 85),
     column("title", "Year", width: 185),

@@ -2,7 +2,7 @@
 import random
 import test_tabs { BrowserTab, css, wait }
 import ./helpers/picture { count_near, draw_a_frame }
-import ./helpers/pointer { click_at, click_pixel, middle_of, point_at, slide }
+import ./helpers/pointer { click_at, click_pixel, middle_of, point_at, press_pixel, release, slide }
 import ./helpers/readings { expect_only_the_wind_has_sown, food }
 import ./helpers/tabs { open_field, open_phone_field }
 
@@ -241,4 +241,33 @@ test "a tap turns its outbreak on or off whatever came before, and a pinch does 
   }
 
   expect_only_the_wind_has_sown(tab)
+}
+
+test "a tap plants while the field is dimmed for an outbreak" {
+  set_time_limit(12m)
+  tab = open_phone_field()
+  tab.tap("Outbreak 3")
+  wait(1s)
+  expect is_dimmed(tab)
+  click_pixel(tab, :touch_screen, (200, 400))
+  expect food(tab)[0] == "3,216" and not tab.is_checked("Wind sows")
+  tab.tap("Undo")
+  expect food(tab)[0] == "3,612" and not tab.is_checked("Wind sows")
+}
+
+test "one finger that slides plants, even if a second then lands and makes a pinch of it" {
+  set_time_limit(12m)
+  tab = open_phone_field()
+  press_pixel(tab, :touch_screen, (200, 400))
+  slide(tab, :touch_screen, (200, 388))
+  expect food(tab)[0] == "3,216" and tab.is_disabled("Zoom out")
+
+  tab.finger_down(css("canvas"), 200, 488, finger: 2)
+  slide(tab, :touch_screen, (200, 588), finger: 2)
+  tab.finger_up(finger: 2)
+  slide(tab, :touch_screen, (150, 300))
+  release(tab, :touch_screen)
+  expect food(tab)[0] == "3,216" and tab.is_enabled("Zoom out")
+  tab.tap("Undo")
+  expect food(tab)[0] == "3,612"
 }

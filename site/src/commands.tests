@@ -2,7 +2,7 @@
 import test_tabs { css, open_tab, wait }
 import ./helpers/pointer { click_at, point_at, riverbed }
 import ./helpers/readings { figures, food }
-import ./helpers/tabs { open_field }
+import ./helpers/tabs { open_field, open_paused_field }
 
 with test_tabs
 
@@ -124,4 +124,16 @@ test "nothing changes behind any command's dialog, whatever the wind, the hand a
   }
 
   expect dialogs == 3
+}
+
+test "a pause ends fast forward, so the field goes on at its steady pace" {
+  set_time_limit(12m)
+  tab = open_paused_field(:wind_off)
+  for (key, left) in [("f", "1:40"), ("p", "1:40"), ("p", "1:35")] {
+    tab.press(key)
+    wait(5s)
+    expect tab.is_visible("Season 1 of 4 · The kind year · rain in {left}")
+  }
+
+  expect tab.attribute("Fast forward", "aria-pressed") == "false"
 }

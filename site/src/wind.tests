@@ -2,7 +2,7 @@ import shading { vec2 }
 import test_tabs { wait }
 import ./helpers/pointer { click_at, riverbed }
 import ./helpers/readings { food }
-import ./helpers/tabs { open_field }
+import ./helpers/tabs { open_field, open_paused_field, skip_ahead }
 
 with test_tabs
 
@@ -19,4 +19,15 @@ test "the wind sows until the player plants" {
   left = food(tab)[0]
   wait(10s)
   expect not tab.is_checked("Wind sows") and food(tab)[0] == left
+}
+
+test "a wind that's switched on late catches up at once, and Undo can't take that back" {
+  set_time_limit(12m)
+  tab = open_paused_field(:wind_off)
+  skip_ahead(tab, 100)
+  tab.click("Wind sows")
+  expect food(tab)[0] == "11,000"
+  tab.press("p")
+  wait(2s)
+  expect food(tab)[..2] == ["2,378", "8,622"] and tab.is_disabled("Undo")
 }

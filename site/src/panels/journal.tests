@@ -1,5 +1,5 @@
 import shading { Vec2, vec2 }
-import test_tabs { css, wait }
+import test_tabs { BrowserTab, css, wait }
 import ../helpers/picture { count_near, draw_a_frame }
 import ../helpers/pointer { click_at }
 import ../helpers/readings { food }
@@ -61,4 +61,29 @@ test "when the four years come round again, the field still has its history" wit
 
   tab.click("Field journal")
   expect tab.texts(css("tbody tr > :first-child")) == ["1", "2", "3", "4"]
+}
+
+// The figures in one column of the seasons' table, which is counted from 1.
+fn seasons_column(tab: BrowserTab, number: Int) -> List<Text> {
+  tab.texts(css("tbody tr > :nth-child({number})"))
+}
+
+test "four seasons of the wind score 514, and a heading sorts them" with test_tabs {
+  set_time_limit(20m)
+  tab = open_field(:wind_on)
+  tab.press("f")
+  wait(31s)
+  expect tab.is_visible("A disaster: 106 stayed green, 208 flew off and 16 starved.")
+  wait(90s)
+  tab.press("j")
+  expect tab.texts(css(".stats dd")) == ["514 of 1,520", "None yet"]
+  expect tab.count(css("dialog li")) == 12
+  expect seasons_column(tab, 3) == ["106", "160", "163", "85"]
+  expect seasons_column(tab, 6) == ["53%", "74%", "83%", "91%"]
+
+  tab.resize(1280, 720)
+  tab.click("Stayed green")
+  expect seasons_column(tab, 1) == ["4", "1", "2", "3"]
+  tab.click("Stayed green")
+  expect seasons_column(tab, 1) == ["3", "2", "1", "4"]
 }

@@ -1,8 +1,9 @@
 import shading { vec2 }
-import test_tabs { css }
+import test_tabs { css, wait }
 import ../helpers/picture { color_at, count_near }
-import ../helpers/pointer { click_at }
-import ../helpers/tabs { open_field }
+import ../helpers/pointer { click_at, press_pixel, release, slide }
+import ../helpers/readings { expect_only_the_wind_has_sown, food }
+import ../helpers/tabs { open_field, open_paused_field }
 import ../helpers/twin { Twin }
 
 with test_tabs
@@ -30,4 +31,38 @@ test "the lens follows one insect, and shows its own record" {
 
   tab.click("Let it go")
   expect not tab.is_visible("Locust {picked.id}")
+}
+
+test "a drag with the lens moves the view, and picks and plants nothing" {
+  set_time_limit(12m)
+  tab = open_field(:wind_on)
+  wait(70s)
+  tab.press("p")
+  for _ in 0..2 { tab.click("Zoom in") }
+  tab.click("Lens")
+  before = tab.bounding_boxes(css(".marker"))
+  press_pixel(tab, :mouse, (444, 300))
+  slide(tab, :mouse, (384, 260))
+  release(tab, :mouse)
+
+  after = tab.bounding_boxes(css(".marker"))
+  expect before.size == after.size == 3 and tab.count(css(".study")) == 0
+  for k, box in after {
+    expect ((box.x - before[k].x).round(), (box.y - before[k].y).round()) == (-60, -40)
+  }
+
+  expect_only_the_wind_has_sown(tab)
+}
+
+test "the lens zooms in on its insect, and choosing a crop lets it go and shows all again" {
+  set_time_limit(12m)
+  tab = open_paused_field(:wind_off)
+  tab.click("Lens")
+  click_at(tab, vec2(0, 0))
+  expect tab.texts(css(".study :is(h2, hgroup p, text)"))
+    == ["Locust 12", "Solitary and well fed", "joins at 986", "calms at 213"]
+  wait(2s)
+  expect tab.is_enabled("Zoom out")
+  tab.press("3")
+  expect tab.count(css(".study")) == 0 and tab.is_disabled("Zoom out") and food(tab)[0] == "11,000"
 }
